@@ -1,0 +1,92 @@
+// How warm a place is, how much a sea evaporates, and how much water air drops when it's chilled.
+
+import ./share { Share, Units, part_of, units_per_mm, whole }
+import ./world { Days, Height, Latitude }
+
+pub type Celsius = F64 where -200.0 <= it <= 200.0
+pub type Degrees = Int where 1 <= it <= 1000
+pub type MmPerDay = F64 where 0.0 <= it <= 1000.0
+pub type DaysAloft = F64 where 0.001 <= it <= 1000.0
+
+// The defaults suit a continent on a planet like Earth.
+pub data Physics {
+  // The warmth at sea level, with the sun over the equator.
+  equator_celsius: Celsius = 27.0,
+  pole_celsius: Celsius = -22.0,
+
+  // What a sea gives up each day at 25 °C.
+  evaporation_mm: MmPerDay = 6.0,
+
+  // How long water stays in the air, on average, if nothing lifts or cools it. Raise this to carry
+  // rain further inland.
+  days_aloft: DaysAloft = 4.0,
+
+  // Air that cools by this much from one cell to the next drops half its water. Lower this for
+  // deeper rain shadows.
+  halving_degrees: Degrees = 15,
+}
+
+// A temperature, in ten-thousandths of a degree Celsius.
+pub type Warmth = Int where -1000 * per_degree <= it <= 1000 * per_degree
+pub type SeaLevelWarmth = Int where -200 * per_degree <= it <= 200 * per_degree
+
+pub const per_degree = 10_000
+
+const chill_per_meter = 65  // 6.5 °C a kilometer, as in the standard atmosphere.
+
+// Land and sea are slow to warm, so the warmest latitude only goes this much of the way to the sun.
+const sun_following = 0.5
+
+// Evaporation rises in a straight line from the first of these, where a sea is iced over.
+const frozen_celsius = -10.0
+const rated_celsius = 25.0
+
+pub fn Physics.sea_level_warmth(
+  self,
+  latitude: Latitude,
+  sun_latitude: Latitude,
+) -> SeaLevelWarmth {
+  // Past a quarter turn from the warmest latitude there's no more sunlight to lose.
+  sunlight = max((latitude - sun_following * sun_latitude).to_radians().cos(), 0.0)
+  celsius = @pole_celsius + (@equator_celsius - @pole_celsius) * sunlight
+  (celsius * F64(per_degree)).round().to_int() else panic("warmth is a finite number")
+}
+
+pub fn warmth_at(height: Height, sea_level: SeaLevelWarmth) -> Warmth {
+  sea_level - chill_per_meter * height
+}
+
+// Returns what one cell of water gives up.
+pub fn Physics.evaporation(self, warmth: Warmth, days: Days) -> Units {
+  above_frozen = max(F64(warmth) / F64(per_degree) - frozen_celsius, 0.0)
+  daily_mm = @evaporation_mm * above_frozen / (rated_celsius - frozen_celsius)
+  (daily_mm * F64(days * units_per_mm)).round().to_int() else panic("evaporation is finite")
+}
+
+// Returns the share of its water that air drops as it goes from one warmth to another. Climbing and
+// moving toward a pole both chill it, so this one rule covers both.
+pub fn Physics.share_dropped(self, before: Warmth, after: Warmth) -> Share {
+  claim (result > 0) == (after < before)
+
+  chill = max(before - after, 0)
+  Share(whole * chill / (chill + @halving_degrees * per_degree))
+}
+
+// Air that arrives on higher ground drops at least the share that it would on lower ground, and at
+// least as many units. Level ground is the case where `low` is the height that the air came from.
+pub proof fn rising_air_never_drops_less(
+  physics: Physics,
+  before: Warmth,
+  sea_level: SeaLevelWarmth,
+  low: Height,
+  high: Height,
+  water: Units,
+) {
+  require low <= high
+
+  spec on_low = physics.share_dropped(before, warmth_at(low, sea_level))
+  spec on_high = physics.share_dropped(before, warmth_at(high, sea_level))
+
+  claim on_high >= on_low
+  claim part_of(water, on_high) >= part_of(water, on_low)
+}
