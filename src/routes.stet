@@ -1,0 +1,86 @@
+// Works out what one season does to the water above each cell. The shares don't depend on how much
+// water there is, which is what lets each sea's water be followed by itself.
+
+import ./grid { Place }
+import ./physics { Physics, Warmth, warmth_at }
+import ./share { Share }
+import ./world { Season, Winds, World }
+
+const km_a_day_per_speed = 86.4  // 1 m/s
+
+// Each share is taken from what the ones before it leave.
+pub data Route {
+  rained: Share,  // Falls here, whatever the ground downwind is like.
+  aloft: Share,   // Is still above this cell when the season ends.
+  zonal: Share,   // Leaves by `east_west`. The rest leaves by `north_south`.
+  east_west: Hop,
+  north_south: Hop,
+}
+
+// What the air drops on its way falls on the cell that it enters, so a slope's rain falls on the
+// slope, and not at its foot.
+pub type Hop = off_map | to(u32, Share)
+
+// Returns the warmth of each cell. The world has to pass `check_fit`, here and in `plan`.
+pub fn warmths<Sea: Owned>(world: World<Sea>, season: Season, physics: Physics) -> List<Warmth> {
+  sea_level =
+    world.latitudes.map(latitude => physics.sea_level_warmth(latitude, season.sun_latitude))
+  List.filled_by(world.surface.cells.size, cell => {
+    warmth_at(world.surface.cells[cell].height(), sea_level[world.surface.place(cell).row])
+  })
+}
+
+// Returns the route of each cell.
+pub fn plan<Sea: Owned>(world: World<Sea>, season: Season, physics: Physics) -> List<Route> {
+  warmth = warmths(world, season, physics)
+  crossings_per_speed = km_a_day_per_speed / world.cell_km
+
+  List.filled_by(warmth.size, cell => {
+    place = world.surface.place(cell)
+    wind = season.winds.at(place)
+    outflow = wind.east.abs() + wind.north.abs()
+
+    // Where more air comes in than goes out, the rest has to climb, and its water falls.
+    piling_up = max(inflow(world, season.winds, place) - outflow, 0.0)
+
+    // Three fates compete for the water, each at its own rate a day.
+    raining = 1.0 / physics.days_aloft + piling_up * crossings_per_speed
+    outlasting = 1.0 / F64(season.days)
+    leaving = outflow * crossings_per_speed
+
+    east_west = neighbor(world, place, east: if wind.east < 0.0 { -1 } else { 1 })
+    north_south = neighbor(world, place, north: if wind.north < 0.0 { -1 } else { 1 })
+    Route {
+      rained: share.from_fraction(raining / (raining + outlasting + leaving)),
+      aloft: share.from_fraction(outlasting / (outlasting + leaving)),
+      zonal: if outflow > 0.0 { share.from_fraction(wind.east.abs() / outflow) } else { 0 },
+      east_west: hop(physics, warmth, cell, east_west),
+      north_south: hop(physics, warmth, cell, north_south),
+    }
+  })
+}
+
+fn hop(physics: Physics, warmth: [Warmth], cell: Size, next: Size?) -> Hop {
+  entered = next else return :off_map
+  :to(u32(entered), physics.share_dropped(warmth[cell], warmth[entered]))
+}
+
+// Adds up the speeds at which air enters a place from its four sides.
+fn inflow<Sea: Owned>(world: World<Sea>, winds: Winds, place: Place) -> F64 {
+  var total = 0.0
+  for (east, north) in [(1, 0), (-1, 0), (0, 1), (0, -1)] {
+    // Beyond the map, the wind is taken to be the same as at the edge.
+    beside = neighbor(world, place, east, north).map(cell => world.surface.place(cell)) else place
+    wind = winds.at(beside)
+    total += max(-(wind.east * F64(east) + wind.north * F64(north)), 0.0)
+  }
+
+  total
+}
+
+// Returns the index of the cell that's so many steps away, or none if that's off the map.
+fn neighbor<Sea: Owned>(world: World<Sea>, place: Place, east: Int = 0, north: Int = 0) -> Size? {
+  var next = Place { column: place.column + east, row: place.row - north }
+  if world.wraps { next.column = next.column.floor_mod(world.surface.columns) }
+  if world.surface.has(next) { world.surface.index(next) } else { none }
+}

@@ -1,0 +1,50 @@
+import ./grid { Grid }
+import ./world { Wind }
+
+// Three cells square, with a hill in the middle. Wind at 1 m/s crosses a cell in a day.
+fn hill(wraps: Bool = false) -> World<Int> {
+  surface = Grid<world.Surface<Int>>.filled_by(3, 3, place => {
+    :land(if place == Place { column: 1, row: 1 } { 1000 } else { 0 })
+  })
+
+  World { surface, latitudes: [50.0, 40.0, 30.0], cell_km: 86.4, wraps }
+}
+
+fn routes_in(wind: Wind, wraps: Bool = false) -> List<Route> {
+  plan(hill(wraps), Season { days: 4, winds: :everywhere(wind) }, Physics { days_aloft: 4.0 })
+}
+
+test "water is shared out by the rates of its three fates" {
+  route = routes_in(Wind { east: 0.375, north: -0.125 })[0]
+  expect route.rained == share.whole / 4
+  expect route.aloft == share.whole / 3
+  expect route.zonal == share.whole / 4 * 3
+}
+
+test "air drops water going up a hill, and none coming down" {
+  routes = routes_in(Wind { east: 5.0 })
+  expect routes[3].east_west is :to(4, dropped) and dropped > 0
+  expect routes[4].east_west == :to(5, 0)
+}
+
+test "air drops water going toward the pole, and none coming back" {
+  expect routes_in(Wind { north: 5.0 })[3].north_south is :to(0, dropped) and dropped > 0
+  expect routes_in(Wind { north: -5.0 })[3].north_south == :to(6, 0)
+}
+
+test "only the east and west edges can join" {
+  wind = Wind { east: -5.0, north: 5.0 }
+  expect routes_in(wind)[0].east_west == :off_map
+  expect routes_in(wind, wraps: true)[0].east_west == :to(2, 0)
+  expect routes_in(wind, wraps: true)[0].north_south == :off_map
+}
+
+test "in a calm, what doesn't fall stays aloft" {
+  expect routes_in(Wind {}).all(route => route.aloft == share.whole)
+}
+
+test "it rains more where winds meet" {
+  winds = Grid<Wind>.filled_by(3, 3, place => Wind { east: 5.0, north: F64(place.row - 1) })
+  meeting = plan(hill(), Season { days: 4, winds: :by_cell(winds) }, Physics { days_aloft: 4.0 })
+  expect meeting[3].rained > 5 * routes_in(Wind { east: 5.0 })[3].rained
+}
