@@ -1,0 +1,68 @@
+// Carries water along one season's routes, a whole unit at a time.
+
+import ./routes { Hop, Route }
+import ./share { Units, part_of }
+
+// Where the water ended up. The lists have an item for each cell.
+pub data Outcome { rain: List<Units>, aloft: List<Units>, blown_off: Units }
+
+pub spec fn Outcome.total(self) -> Int { @rain.sum() + @aloft.sum() + @blown_off }
+
+// Takes the water that starts above each cell, and moves it until none is left to move.
+pub fn carry(routes: [Route], take water: List<Units>) -> Outcome {
+  require water.size == routes.size
+  claim result.total() == (old water).sum()
+  claim result.rain.size == routes.size and result.aloft.size == routes.size
+
+  var outcome = Outcome { rain: dry(routes.size), aloft: dry(routes.size), blown_off: 0 }
+  while water.any(units => units > 0) {
+    invariant outcome.total() + water.sum() == (old water).sum()
+
+    for cell, route in routes {
+      invariant outcome.total() + water.sum() == (old water).sum()
+
+      if water[cell] > 0 { outcome.empty_cell(edit water, cell, route) }
+    }
+  }
+
+  outcome
+}
+
+pub fn dry(cell_count: Size) -> List<Units> {
+  claim result.size == cell_count and result.sum() == 0
+
+  List.filled(cell_count, Units(0))
+}
+
+fn Outcome.empty_cell(edit self, edit water: [Units], cell: Size, route: Route) {
+  require water[cell] > 0
+  claim @total() + water.sum() == (old self).total() + (old water).sum()
+
+  // Every visit takes something out of the wind, so water can't go around a loop forever.
+  claim water.sum() < (old water).sum()
+
+  arrived = replace(edit water[cell], 0)
+  rained = max(part_of(arrived, route.rained), 1)
+  aloft = part_of(arrived - rained, route.aloft)
+  @rain[cell] += rained
+  @aloft[cell] += aloft
+
+  leaving = arrived - rained - aloft
+  zonal = part_of(leaving, route.zonal)
+  @send(edit water, zonal, route.east_west)
+  @send(edit water, leaving - zonal, route.north_south)
+}
+
+fn Outcome.send(edit self, edit water: [Units], units: Units, hop: Hop) {
+  claim @total() + water.sum() == (old self).total() + (old water).sum() + units
+  claim water.sum() <= (old water).sum() + units
+
+  match hop {
+    :off_map => @blown_off += units
+    :to(cell, share) => {
+      dropped = part_of(units, share)
+      @rain[cell] += dropped
+      water[cell] += units - dropped
+    }
+  }
+}

@@ -1,0 +1,27 @@
+import ./share { whole }
+
+// A tenth falls, a ninth of the rest stays, and all that's left goes east or west.
+fn toward(hop: Hop) -> Route {
+  Route {
+    rained: whole / 10,
+    aloft: whole / 9,
+    zonal: whole,
+    east_west: hop,
+    north_south: :off_map,
+  }
+}
+
+test "water is passed downwind, and what a climb drops falls on the cell that's climbed" {
+  outcome = carry([toward(:to(1, whole / 2)), toward(:off_map)], [1000, 0])
+  expect outcome == Outcome { rain: [100, 440], aloft: [100, 40], blown_off: 320 }
+}
+
+test "a slanting wind splits the water between two neighbors" {
+  slanting = Route { ..toward(:to(0, 0)), zonal: whole / 4, north_south: :to(1, 0) }
+  expect carry([toward(:off_map), toward(:off_map), slanting], [0, 0, 1000]).rain == [20, 60, 100]
+}
+
+test "a loop runs dry even if its shares round to nothing" {
+  circling = Route { ..toward(:to(0, 0)), rained: 0, aloft: 0 }
+  expect carry([circling], [50]) == Outcome { rain: [50], aloft: [0], blown_off: 0 }
+}
