@@ -41,7 +41,7 @@ const sun_following = 0.5
 const frozen_celsius = -10.0
 const rated_celsius = 25.0
 
-pub fn Physics.sea_level_warmth(
+internal fn Physics.sea_level_warmth(
   self,
   latitude: Latitude,
   sun_latitude: Latitude,
@@ -57,7 +57,7 @@ pub fn warmth_at(height: Height, sea_level: SeaLevelWarmth) -> Warmth {
 }
 
 // Returns what one cell of water gives up.
-pub fn Physics.evaporation(self, warmth: Warmth, days: Days) -> Units {
+internal fn Physics.evaporation(self, warmth: Warmth, days: Days) -> Units {
   above_frozen = max(F64(warmth) / F64(per_degree) - frozen_celsius, 0.0)
   daily_mm = @evaporation_mm * above_frozen / (rated_celsius - frozen_celsius)
   (daily_mm * F64(days * units_per_mm)).round().to_int() else panic("evaporation is finite")
@@ -65,7 +65,7 @@ pub fn Physics.evaporation(self, warmth: Warmth, days: Days) -> Units {
 
 // Returns the share of its water that air drops as it goes from one warmth to another. Climbing and
 // moving toward a pole both chill it, so this one rule covers both.
-pub fn Physics.share_dropped(self, before: Warmth, after: Warmth) -> Share {
+internal fn Physics.share_dropped(self, before: Warmth, after: Warmth) -> Share {
   claim (result > 0) == (after < before)
 
   chill = max(before - after, 0)

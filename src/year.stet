@@ -1,12 +1,22 @@
 // Follows each sea's water through the seasons, and keeps the books.
 
+import ./physics { Physics }
 import ./rainfall { Rainfall }
 import ./routes { Route }
 import ./share { Units }
 import ./transport { carry, dry }
+import ./world { Season, World }
 
 // What one season does at each cell. `evaporation` is what the cell gives up if it's water.
 pub data Weather { routes: List<Route>, evaporation: List<Units> }
+
+pub fn Weather.of<Sea: Owned>(world: World<Sea>, season: Season, physics: Physics) -> Weather {
+  warmths = routes.warmths(world, season, physics)
+  Weather {
+    routes: routes.plan(world, season, physics),
+    evaporation: warmths.map(warmth => physics.evaporation(warmth, season.days)),
+  }
+}
 
 // Where a year's water went. `aloft` is what's still in the air when the last season ends.
 pub data Budget { evaporated: Units, rained: Units, aloft: Units, blown_off: Units }

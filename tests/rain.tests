@@ -1,0 +1,53 @@
+import rainshadow { Climate, Mismatch, Season, World }
+import ./maps { at, blowing, drawn }
+
+test "a ridge is wet, and casts a shadow on whichever side is downwind" {
+  seasons = [blowing(east: 6.0), blowing(east: -6.0)]
+  ridge = Climate.new(drawn(["www00300eee"]), seasons)
+  plain = Climate.new(drawn(["www00000eee"]), seasons)
+
+  expect ridge.rain(at(5)) > 5 * plain.rain(at(5))
+  expect ridge.rain(at(4), season: 0) == plain.rain(at(4), season: 0)
+  expect 2 * ridge.rain(at(6), season: 0) < plain.rain(at(6), season: 0)
+  expect 2 * ridge.rain(at(4), season: 1) < plain.rain(at(4), season: 1)
+}
+
+test "air that cools on its way to either pole rains more" {
+  steady = Climate.new(drawn(["0", "s"]), [blowing(north: 6.0)])
+  northern = Climate.new(drawn(["0", "s"], 45.0, 25.0), [blowing(north: 6.0)])
+  southern = Climate.new(drawn(["s", "0"], -25.0, -45.0), [blowing(north: -6.0)])
+
+  expect northern.budget().evaporated == steady.budget().evaporated
+  expect northern.rain(at(0, 0)) > 2 * steady.rain(at(0, 0))
+  expect southern.rain(at(0, 1)) == northern.rain(at(0, 0))
+}
+
+test "land upwind of every sea is dry, unless the map wraps" {
+  world = drawn(["00s"])
+  expect Climate.new(world, [blowing(east: 6.0)]).rain(at(1)) == 0
+
+  globe = Climate.new(World { ..world, wraps: true }, [blowing(east: 6.0)])
+  expect globe.rain(at(1)) > 0 and globe.budget().blown_off == 0
+}
+
+test "in a calm, a sea only rains on itself" {
+  climate = Climate.new(drawn(["0s0"], 0.0, 0.0), [blowing(days: 35)])
+
+  // At 27 °C the sea gives up 6 × 37 / 35 mm a day, and 4 parts in 39 outlast the season.
+  expect climate.budget().evaporated == 222_000
+  expect climate.rain_mm(at(1)) == 199.231
+  expect climate.budget().aloft == 22_769
+  expect climate.rain(at(each(0, 2))) == 0
+}
+
+test "a long season counts for more of the year's warmth" {
+  summer = Season { ..blowing(days: 300), sun_latitude: 60.0 }
+  winter = Season { ..blowing(days: 100), sun_latitude: -60.0 }
+  climate = Climate.new(drawn(["02"]), [summer, winter])
+
+  // Summer is 27 °C, and winter is 2.5 °C.
+  expect climate.celsius(at(0)) == 20.875
+  expect climate.celsius(at(1)) == 7.875
+}
+
+expect Climate.new(drawn(["s0"]), []) fails Mismatch.no_seasons
