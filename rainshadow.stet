@@ -5,9 +5,10 @@ pub module
 
 import ./src/grid
 import ./src/physics { Warmth, per_degree }
-import ./src/rainfall { Rainfall }
+import ./src/rainfall { Rainfall, added }
 import ./src/routes
 import ./src/share
+import ./src/transport { dry }
 import ./src/world { check_fit }
 import ./src/year { Weather, Year }
 
@@ -82,6 +83,30 @@ pub fn Climate.celsius(self, place: Place) -> F64 {
   F64(@sites.at(place).mean_warmth) / F64(per_degree)
 }
 
+// The part of a place's rain that evaporated from one sea.
+pub data Source<Sea: Owned> { sea: Sea, rain: Units }
+
+// Returns the seas whose water fell on a place, with the largest contribution first.
+pub fn Climate.seas_watering<Sea: Owned + Copy>(
+  self,
+  place: Place,
+  season: Size? = none,
+) -> List<Source<Sea>> {
+  claim if @rain(place, season) returns total { result.sum(source => source.rain) == total }
+  claim every source in result { source.rain > 0 }
+
+  by_sea = origins(@rainfalls(season), @sites.index(place), @seas.size)
+  var sources = List<Source<Sea>>()
+  for number, rain in by_sea {
+    invariant sources.sum(source => source.rain) == by_sea[..number].sum()
+
+    if rain > 0 { sources.push(Source { sea: @seas[number], rain }) }
+  }
+
+  sources.sort_by(source => -source.rain)
+  sources
+}
+
 pub fn Climate.budget(self) -> Budget {
   claim result.evaporated == result.rained + result.aloft + result.blown_off
   claim result.rained == @year.seasons.sum(season => season.by_cell.sum())
@@ -91,6 +116,15 @@ pub fn Climate.budget(self) -> Budget {
 
 fn Climate.rainfalls(self, season: Size?) -> [Rainfall] {
   if season is some(number) { @year.seasons[number..number + 1] } else { @year.seasons }
+}
+
+// Returns what each sea sent to a cell, over all of these seasons.
+fn origins(rainfalls: [Rainfall], cell: Size, sea_count: Size) -> List<Units> {
+  claim result.sum() == rainfalls.sum(rainfall => rainfall.by_cell.get(cell) else 0)
+
+  var by_sea = dry(sea_count)
+  for rainfall in rainfalls { by_sea = added(by_sea, rainfall.origins(cell)) }
+  by_sea
 }
 
 // Lists the cells of each sea. Cells with the same name are one sea, even if they don't touch.

@@ -30,7 +30,7 @@ pub fn Rainfall.origins(self, cell: Size) -> List<Units> {
 }
 
 // Adds two lists, item by item.
-fn added(a: [Units], b: [Units]) -> List<Units> {
+pub fn added(a: [Units], b: [Units]) -> List<Units> {
   require a.size == b.size
   claim result.size == a.size and every i in 0..a.size { result[i] == a[i] + b[i] }
   claim result.sum() == a.sum() + b.sum()
