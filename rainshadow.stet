@@ -3,6 +3,7 @@
 
 pub module
 
+import ./src/biomes
 import ./src/grid
 import ./src/physics { Warmth, per_degree }
 import ./src/rainfall { Rainfall, added }
@@ -38,6 +39,12 @@ pub type Units = share.Units
 pub type Budget = year.Budget
 pub type TooMuchWater = year.TooMuchWater
 
+pub type Rule<Biome: Owned> = biomes.Rule<Biome>
+pub type Band = biomes.Band
+pub type Cover = biomes.Cover
+pub type Conditions = biomes.Conditions
+pub type MissingClimates = biomes.MissingClimates
+
 // Water is counted in whole units, and this many make a millimeter of rain on one cell.
 pub const units_per_mm = share.units_per_mm
 
@@ -51,7 +58,7 @@ pub fn latitudes_between(north: Latitude, south: Latitude, rows: Extent) -> List
 pub type Climate<Sea: Owned> { sites: Grid<Site>, seas: List<Sea>, year: Year }
 
 // `mean_warmth` is over the year, and is rounded down.
-type Site { mean_warmth: Warmth }
+type Site { cover: Cover, mean_warmth: Warmth }
 
 pub fn Climate.new<Sea: Owned + Key + Copy>(
   world: World<Sea>,
@@ -81,6 +88,23 @@ pub fn Climate.rain_mm(self, place: Place, season: Size? = none) -> F64 {
 // The year's mean warmth, in which each season counts for its number of days.
 pub fn Climate.celsius(self, place: Place) -> F64 {
   F64(@sites.at(place).mean_warmth) / F64(per_degree)
+}
+
+// Returns what a table of biomes is matched against.
+pub fn Climate.conditions(self, place: Place) -> Conditions {
+  site = @sites.at(place)
+  Conditions {
+    on: site.cover,
+    celsius: site.mean_warmth.floor_div(per_degree),
+    rain_mm: @rain(place) / units_per_mm,
+  }
+}
+
+// Gives each cell the biome of the first rule that fits it, or fails with the cells that none fits.
+pub fn Climate.biomes<Sea: Owned, Biome: Owned + Copy>(self, rules: [Rule<Biome>]) -> Grid<Biome>
+    fails MissingClimates {
+  map = Grid<Conditions>.filled_by(@sites.columns, @sites.rows, place => @conditions(place))
+  biomes.assign(map, rules)
 }
 
 // The part of a place's rain that evaporated from one sea.
@@ -147,6 +171,9 @@ fn survey<Sea: Owned>(world: World<Sea>, seasons: [Season], physics: Physics) ->
 
   days = seasons.sum(season => season.days)
   Grid<Site>.filled_by(world.surface.columns, world.surface.rows, place => {
-    Site { mean_warmth: warmth_days[world.surface.index(place)].floor_div(days) }
+    Site {
+      cover: if world.surface.at(place) is :land(_) { :land } else { :water },
+      mean_warmth: warmth_days[world.surface.index(place)].floor_div(days),
+    }
   })
 }

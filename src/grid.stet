@@ -28,6 +28,10 @@ pub fn Grid.filled_by(columns: Extent, rows: Extent, cell_at: fn(Place) -> T) ->
   Grid { columns, rows, cells }
 }
 
+pub fn Grid.map<T: Owned, U: Owned>(self, convert: fn(T) -> U) -> Grid<U> {
+  Grid { columns: @columns, rows: @rows, cells: @cells.map(cell => convert(cell)) }
+}
+
 pub fn Grid.has(self, place: Place) -> Bool {
   0 <= place.column < @columns and 0 <= place.row < @rows
 }
