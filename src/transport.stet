@@ -1,6 +1,7 @@
 // Carries water along one season's routes, a whole unit at a time.
 
 import ./routes { Hop, Route }
+import ./schedule { Schedule }
 import ./share { Units, part_of }
 
 // Where the water ended up. The lists have an item for each cell.
@@ -9,20 +10,22 @@ pub data Outcome { rain: List<Units>, aloft: List<Units>, blown_off: Units }
 pub spec fn Outcome.total(self) -> Int { @rain.sum() + @aloft.sum() + @blown_off }
 
 // Takes the water that starts above each cell, and moves it until none is left to move.
-pub fn carry(routes: [Route], take water: List<Units>) -> Outcome {
+pub fn carry(routes: [Route], schedule: Schedule, take water: List<Units>) -> Outcome {
   require water.size == routes.size
   claim result.total() == (old water).sum()
   claim result.rain.size == routes.size and result.aloft.size == routes.size
 
   var outcome = Outcome { rain: dry(routes.size), aloft: dry(routes.size), blown_off: 0 }
-  while water.any(units => units > 0) {
+  var start: Size = 0
+  for end in schedule.group_ends {
     invariant outcome.total() + water.sum() == (old water).sum()
 
-    for cell, route in routes {
-      invariant outcome.total() + water.sum() == (old water).sum()
+    outcome.empty_group(edit water, schedule.cells[start..end], routes)
+    start = end
+  }
 
-      if water[cell] > 0 { outcome.empty_cell(edit water, cell, route) }
-    }
+  if water.any(units => units > 0) {
+    panic("the schedule has every cell, and upwind groups first")
   }
 
   outcome
@@ -32,6 +35,16 @@ pub fn dry(cell_count: Size) -> List<Units> {
   claim result.size == cell_count and result.sum() == 0
 
   List.filled(cell_count, Units(0))
+}
+
+fn Outcome.empty_group(edit self, edit water: [Units], cells: [u32], routes: [Route]) {
+  claim @total() + water.sum() == (old self).total() + (old water).sum()
+
+  while cells.any(cell => water[cell] > 0) {
+    for cell in cells {
+      if water[cell] > 0 { @empty_cell(edit water, cell, routes[cell]) }
+    }
+  }
 }
 
 fn Outcome.empty_cell(edit self, edit water: [Units], cell: Size, route: Route) {

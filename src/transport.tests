@@ -11,17 +11,23 @@ fn toward(hop: Hop) -> Route {
   }
 }
 
+fn carry_as_one_group(routes: [Route], water: List<Units>) -> Outcome {
+  cells = List.filled_by(routes.size, cell => u32(cell))
+  carry(routes, Schedule { cells, group_ends: [u32(routes.size)] }, water)
+}
+
 test "water is passed downwind, and what a climb drops falls on the cell that's climbed" {
-  outcome = carry([toward(:to(1, whole / 2)), toward(:off_map)], [1000, 0])
+  outcome = carry_as_one_group([toward(:to(1, whole / 2)), toward(:off_map)], [1000, 0])
   expect outcome == Outcome { rain: [100, 440], aloft: [100, 40], blown_off: 320 }
 }
 
 test "a slanting wind splits the water between two neighbors" {
   slanting = Route { ..toward(:to(0, 0)), zonal: whole / 4, north_south: :to(1, 0) }
-  expect carry([toward(:off_map), toward(:off_map), slanting], [0, 0, 1000]).rain == [20, 60, 100]
+  expect carry_as_one_group([toward(:off_map), toward(:off_map), slanting], [0, 0, 1000]).rain
+    == [20, 60, 100]
 }
 
 test "a loop runs dry even if its shares round to nothing" {
   circling = Route { ..toward(:to(0, 0)), rained: 0, aloft: 0 }
-  expect carry([circling], [50]) == Outcome { rain: [50], aloft: [0], blown_off: 0 }
+  expect carry_as_one_group([circling], [50]) == Outcome { rain: [50], aloft: [0], blown_off: 0 }
 }

@@ -3,17 +3,20 @@
 import ./physics { Physics }
 import ./rainfall { Rainfall }
 import ./routes { Route }
+import ./schedule { Schedule }
 import ./share { Units }
 import ./transport { carry, dry }
 import ./world { Season, World }
 
 // What one season does at each cell. `evaporation` is what the cell gives up if it's water.
-pub data Weather { routes: List<Route>, evaporation: List<Units> }
+pub data Weather { routes: List<Route>, schedule: Schedule, evaporation: List<Units> }
 
 pub fn Weather.of<Sea: Owned>(world: World<Sea>, season: Season, physics: Physics) -> Weather {
   warmths = routes.warmths(world, season, physics)
+  planned = routes.plan(world, season, physics)
   Weather {
-    routes: routes.plan(world, season, physics),
+    schedule: Schedule.of(world.surface, season.winds, planned),
+    routes: planned,
     evaporation: warmths.map(warmth => physics.evaporation(warmth, season.days)),
   }
 }
@@ -53,7 +56,7 @@ fn Year.follow_sea(edit self, cell_count: Size, weathers: [Weather], sea: [Size]
     @budget.aloft -= air.sum()
     pick_up(edit air, sea, weather)
 
-    outcome = carry(weather.routes, air)
+    outcome = carry(weather.routes, weather.schedule, air)
     @seasons[number].add_sea(outcome.rain)
     @budget.rained += outcome.rain.sum()
     @budget.aloft += outcome.aloft.sum()

@@ -4,7 +4,8 @@ import ./share { whole }
 fn showery(evaporation: Units) -> Weather {
   half: u32 = whole / 2
   route = Route { rained: half, aloft: half, zonal: 0, east_west: :off_map, north_south: :off_map }
-  Weather { routes: [route], evaporation: [evaporation] }
+  schedule = Schedule { cells: [0], group_ends: [1] }
+  Weather { routes: [route], schedule, evaporation: [evaporation] }
 }
 
 test "water that's left aloft falls in the next season" {

@@ -1,0 +1,41 @@
+// Chooses an order to visit cells in, so that water only reaches a cell that's already been emptied
+// when the wind goes around a loop.
+
+import graph { Graph }
+import ./grid { Grid }
+import ./routes { Route }
+import ./share { whole }
+import ./world { Winds }
+
+// The cells, in groups from upwind to downwind. A group is one cell, or cells that the wind joins
+// in loops. `group_ends` has the position in `cells` that follows each group.
+pub data Schedule { cells: List<u32>, group_ends: List<u32> }
+
+pub fn Schedule.of<T: Owned>(map: Grid<T>, winds: Winds, routes: [Route]) -> Schedule {
+  downwind = Graph.of(routes, (edit edges, route) => {
+    if route.zonal > 0 and route.east_west is :to(cell, _) { edges.add(cell) }
+    if route.zonal < whole and route.north_south is :to(cell, _) { edges.add(cell) }
+  })
+
+  groups = downwind.strongly_connected_components()
+  var cells = List<u32>(), group_ends = List<u32>()
+  for group in reverse 0..groups.count {
+    start = cells.size
+    cells.extend(groups.members(group))
+    cells[start..].sort_by_int(cell => sweep_position(map, winds, cell))
+    group_ends.push(u32(cells.size))
+  }
+
+  Schedule { cells, group_ends }
+}
+
+// Within a group, cells that blow toward the same corner of the map come together, and are swept
+// toward that corner. One pass then carries water at least until the wind turns.
+fn sweep_position<T: Owned>(map: Grid<T>, winds: Winds, cell: Size) -> Int {
+  place = map.place(cell)
+  wind = winds.at(place)
+  corner = 2 * Int(wind.north > 0.0) + Int(wind.east < 0.0)
+  row = if wind.north > 0.0 { map.rows - 1 - place.row } else { place.row }
+  column = if wind.east < 0.0 { map.columns - 1 - place.column } else { place.column }
+  (corner * map.rows + row) * map.columns + column
+}
