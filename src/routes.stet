@@ -1,10 +1,10 @@
 // Works out what one season does to the water above each cell. The shares don't depend on how much
 // water there is, which is what lets each sea's water be followed by itself.
 
-import ./grid { Place }
-import ./physics { Physics, Warmth, warmth_at }
+import ./grid { Grid, Place }
+import ./physics { Physics, SeaLevelWarmth, Warmth, warmth_at }
 import ./share { Share }
-import ./world { Season, Winds, World }
+import ./world { Latitude, Season, Surface, Winds, World }
 
 const km_a_day_per_speed = 86.4  // 1 m/s
 
@@ -23,19 +23,22 @@ pub type Hop = off_map | to(u32, Share)
 
 // Returns the warmth of each cell. The world has to pass `check_fit`, here and in `plan`.
 pub fn warmths<Sea: Owned>(world: World<Sea>, season: Season, physics: Physics) -> List<Warmth> {
-  sea_level =
-    world.latitudes.map(latitude => physics.sea_level_warmth(latitude, season.sun_latitude))
+  sea_level = row_warmths(world.latitudes, season, physics)
   List.filled_by(world.surface.cells.size, cell => {
     warmth_at(world.surface.cells[cell].height(), sea_level[world.surface.place(cell).row])
   })
 }
 
+fn row_warmths(latitudes: [Latitude], season: Season, physics: Physics) -> List<SeaLevelWarmth> {
+  latitudes.map(latitude => physics.sea_level_warmth(latitude, season.sun_latitude))
+}
+
 // Returns the route of each cell.
 pub fn plan<Sea: Owned>(world: World<Sea>, season: Season, physics: Physics) -> List<Route> {
-  warmth = warmths(world, season, physics)
+  sea_level = row_warmths(world.latitudes, season, physics)
   crossings_per_speed = km_a_day_per_speed / world.cell_km
 
-  List.filled_by(warmth.size, cell => {
+  List.filled_by(world.surface.cells.size, cell => {
     place = world.surface.place(cell)
     wind = season.winds.at(place)
     outflow = wind.east.abs() + wind.north.abs()
@@ -54,15 +57,35 @@ pub fn plan<Sea: Owned>(world: World<Sea>, season: Season, physics: Physics) -> 
       rained: share.from_fraction(raining / (raining + outlasting + leaving)),
       aloft: share.from_fraction(outlasting / (outlasting + leaving)),
       zonal: if outflow > 0.0 { share.from_fraction(wind.east.abs() / outflow) } else { 0 },
-      east_west: hop(physics, warmth, cell, east_west),
-      north_south: hop(physics, warmth, cell, north_south),
+      east_west: hop(world.surface, sea_level, physics, place, east_west),
+      north_south: hop(world.surface, sea_level, physics, place, north_south),
     }
   })
 }
 
-fn hop(physics: Physics, warmth: [Warmth], cell: Size, next: Size?) -> Hop {
-  entered = next else return :off_map
-  :to(u32(entered), physics.share_dropped(warmth[cell], warmth[entered]))
+fn hop<Sea: Owned>(
+  surface: Grid<Surface<Sea>>,
+  sea_level: [SeaLevelWarmth],
+  physics: Physics,
+  here: Place,
+  next: Place?,
+) -> Hop {
+  // Air that climbs drops at least the share that it would if the next cell were level with this
+  // one.
+  claim if next is some(there) and surface.at(there).height() >= surface.at(here).height() {
+    level = surface.at(here).height()
+    result is :to(_, dropped)
+      and dropped >= physics.share_dropped(
+        warmth_at(level, sea_level[here.row]),
+        warmth_at(level, sea_level[there.row]),
+      )
+  }
+
+  there = next else return :off_map
+  (height_here, height_there) = (surface.at(here).height(), surface.at(there).height())
+  before = warmth_at(height_here, sea_level[here.row])
+  after = warmth_at(height_there, sea_level[there.row])
+  :to(u32(surface.index(there)), physics.share_dropped(before, after))
 }
 
 // Adds up the speeds at which air enters a place from its four sides.
@@ -70,17 +93,16 @@ fn inflow<Sea: Owned>(world: World<Sea>, winds: Winds, place: Place) -> F64 {
   var total = 0.0
   for (east, north) in [(1, 0), (-1, 0), (0, 1), (0, -1)] {
     // Beyond the map, the wind is taken to be the same as at the edge.
-    beside = neighbor(world, place, east, north).map(cell => world.surface.place(cell)) else place
-    wind = winds.at(beside)
+    wind = winds.at(neighbor(world, place, east, north) else place)
     total += max(-(wind.east * F64(east) + wind.north * F64(north)), 0.0)
   }
 
   total
 }
 
-// Returns the index of the cell that's so many steps away, or none if that's off the map.
-fn neighbor<Sea: Owned>(world: World<Sea>, place: Place, east: Int = 0, north: Int = 0) -> Size? {
+// Returns the place that's so many steps away, or none if that's off the map.
+fn neighbor<Sea: Owned>(world: World<Sea>, place: Place, east: Int = 0, north: Int = 0) -> Place? {
   var next = Place { column: place.column + east, row: place.row - north }
   if world.wraps { next.column = next.column.floor_mod(world.surface.columns) }
-  if world.surface.has(next) { world.surface.index(next) } else { none }
+  if world.surface.has(next) { next } else { none }
 }
