@@ -1,4 +1,4 @@
-import rainshadow { Climate, Mismatch, Season, World }
+import rainshadow { Climate, Days, Kilometers, Mismatch, Physics, Season, Wind, World }
 import ./maps { at, blowing, drawn }
 
 test "a ridge is wet, and casts a shadow on whichever side is downwind" {
@@ -51,3 +51,17 @@ test "a long season counts for more of the year's warmth" {
 }
 
 expect Climate.new(drawn(["s0"]), []) fails Mismatch.no_seasons
+
+test "the rain on the map balances the budget, at any scale" (
+  cell_km: Kilometers,
+  wind: Wind,
+  days: Days,
+  physics: Physics,
+) {
+  world = World { ..drawn(["a9", "0b"], 90.0, -90.0), cell_km }
+  climate = Climate.new(world, [Season { days, winds: :everywhere(wind) }], physics)
+
+  budget = climate.budget()
+  rained = [at(0, 0), at(1, 0), at(0, 1), at(1, 1)].sum(place => climate.rain(place))
+  expect budget.evaporated == rained + budget.aloft + budget.blown_off
+}
