@@ -1,7 +1,6 @@
 // Compares the package with a slow model, which has no whole units and moves all the water at once.
 // It shares none of the package's arithmetic, and has the default physics written into it.
 
-import arrays
 import rainshadow { Climate, Grid, Physics, Place, Season, Surface, Wind, World }
 
 // Rounding to whole units misplaces some tens of them in a loop, however much water there is. So
@@ -152,11 +151,10 @@ test "a leaky loop around the world matches the model" {
     [(-2, 0), (0, 0), (0, 0), (2, 2)],
   ]
 
-  var cells = arrays.map(winds, row => arrays.map(row, wind => CellSketch {
-    sea: none,
-    height: 0,
-    winds: [(0, 0), wind],
-  }))
+  var cells = [[CellSketch { sea: none, height: 0, winds: [(0, 0); 2] }; 4]; 4]
+  for y, row in winds {
+    for x, wind in row { cells[y][x].winds[1] = wind }
+  }
 
   cells[2][2].sea = 1
   cells[2][2].winds[0] = (0, -1)
