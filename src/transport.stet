@@ -39,9 +39,16 @@ pub fn dry(cell_count: Size) -> List<Units> {
 
 fn Outcome.empty_group(edit self, edit water: [Units], cells: [u32], routes: [Route]) {
   claim @total() + water.sum() == (old self).total() + (old water).sum()
+  claim terminates
 
   while cells.any(cell => water[cell] > 0) {
-    for cell in cells {
+    decreases water.sum()
+
+    spec before = water
+    for at, cell in cells {
+      invariant water.sum() < before.sum()
+        or (water == before and every done in cells[..at] { water.get(done) == 0 })
+
       if water[cell] > 0 { @empty_cell(edit water, cell, routes[cell]) }
     }
   }
