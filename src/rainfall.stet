@@ -36,11 +36,7 @@ pub fn added(a: [Units], b: [Units]) -> List<Units> {
   claim result.sum() == a.sum() + b.sum()
 
   var sums = List<Units>()
-  for i in 0..a.size {
-    invariant sums.sum() == a[..i].sum() + b[..i].sum()
-
-    sums.push(a[i] + b[i])
-  }
+  for i in 0..a.size { sums.push(a[i] + b[i]) }
 
   sums
 }

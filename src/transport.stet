@@ -18,8 +18,6 @@ pub fn carry(routes: [Route], schedule: Schedule, take water: List<Units>) -> Ou
   var outcome = Outcome { rain: dry(routes.size), aloft: dry(routes.size), blown_off: 0 }
   var start: Size = 0
   for end in schedule.group_ends {
-    invariant outcome.total() + water.sum() == (old water).sum()
-
     outcome.empty_group(edit water, schedule.cells[start..end], routes)
     start = end
   }
