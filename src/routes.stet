@@ -4,7 +4,7 @@
 import ./grid { Grid, Place }
 import ./physics { Physics, SeaLevelWarmth, Warmth, warmth_at }
 import ./share { Share }
-import ./world { Latitude, Season, Surface, Winds, World }
+import ./world { Height, Latitude, Season, Surface, Winds, World }
 
 const km_a_day_per_speed = 86.4  // 1 m/s
 
@@ -86,6 +86,40 @@ fn hop<Sea: Owned>(
   before = warmth_at(height_here, sea_level[here.row])
   after = warmth_at(height_there, sea_level[there.row])
   :to(u32(surface.index(there)), physics.share_dropped(before, after))
+}
+
+// Whether `before` can be a cell of a plain at this level, and `after` the same cell once hills are
+// raised. A plain's water is no higher than its land, and stays as it is.
+spec fn is_raised_plain(before: Surface<Int>, after: Surface<Int>, level: Height) -> Bool {
+  match before {
+    :land(height) => height == level and after is :land(raised) and raised >= level
+    :sea(_) | :lake(_, _) => before.height() <= level and after == before
+  }
+}
+
+// With hills on a plain, no hop lets more of its water through, and no hop drops a larger share on
+// a cell that was left alone. So neither a hill's foot nor anything beyond it can gain rain.
+pub proof fn hills_only_take_water(
+  plain: Grid<Surface<Int>>,
+  hilly: Grid<Surface<Int>>,
+  level: Height,
+  sea_level: [SeaLevelWarmth],
+  physics: Physics,
+  here: Place,
+  there: Place,
+) {
+  require hilly.columns == plain.columns, hilly.rows == plain.rows, sea_level.size == plain.rows
+  require plain.has(here) and is_raised_plain(plain.at(here), hilly.at(here), level)
+  require plain.has(there) and is_raised_plain(plain.at(there), hilly.at(there), level)
+
+  claim if hop(plain, sea_level, physics, here, there) returns over_plain {
+    if hop(hilly, sea_level, physics, here, there) returns over_hills {
+      over_plain is :to(cell, usual)
+        and over_hills is :to(same_cell, dropped)
+        and same_cell == cell
+        and if hilly.at(there) == plain.at(there) { dropped == usual } else { dropped >= usual }
+    }
+  }
 }
 
 // Adds up the speeds at which air enters a place from its four sides.
