@@ -8,7 +8,7 @@
 ## Rules that must always hold
 1. No water appears or vanishes: the whole units that evaporated equal those rained out, still aloft and blown off the map, and none of those is negative.
 2. Rising air never drops a smaller share of its water than it would over level ground.
-3. A mountain never makes the plain behind it wetter.
+3. Raising hills on a level plain never makes the rest of that plain wetter, in any season. A level plain is a map whose land is all at one height, and no lower than any of its water.
 4. The seas that are named for a place account for all of its rain, and each really sent some.
 5. Every cell gets the biome of the first row of my table that fits it, and never a guess.
 6. A climate that's missing from my table is reported with all of its cells, and no others.

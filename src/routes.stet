@@ -2,7 +2,7 @@
 // water there is, which is what lets each sea's water be followed by itself.
 
 import ./grid { Grid, Place }
-import ./physics { Physics, SeaLevelWarmth, Warmth, warmth_at }
+import ./physics { Physics, SeaLevelWarmth, Warmth, rising_air_never_drops_less, warmth_at }
 import ./share { Share }
 import ./world { Height, Latitude, Season, Surface, Winds, World }
 
@@ -83,8 +83,13 @@ fn hop<Sea: Owned>(
 
   there = next else return :off_map
   (height_here, height_there) = (surface.at(here).height(), surface.at(there).height())
-  before = warmth_at(height_here, sea_level[here.row])
+
+  // A descent counts as level ground. If its warming could offset the chill of a colder latitude,
+  // air would bring more water over a hill than it does across a plain.
+  lower = min(height_here, height_there)
+  before = warmth_at(lower, sea_level[here.row])
   after = warmth_at(height_there, sea_level[there.row])
+  proof rising_air_never_drops_less(physics, before, sea_level[there.row], lower, height_there, 0)
   :to(u32(surface.index(there)), physics.share_dropped(before, after))
 }
 

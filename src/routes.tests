@@ -32,6 +32,18 @@ test "air drops water going toward the pole, and none coming back" {
   expect routes_in(Wind { north: -5.0 })[3].north_south == :to(6, 0)
 }
 
+test "air that comes down toward the pole drops as much as over level ground" {
+  routes = routes_in(Wind { north: 5.0 })
+  expect routes[3].north_south is :to(0, level) and routes[4].north_south == :to(1, level)
+}
+
+test "a warmer latitude offsets part of a climb" {
+  routes = routes_in(Wind { east: 5.0, north: -5.0 })
+  expect routes[1].north_south is :to(4, southward)
+    and routes[3].east_west is :to(4, eastward)
+    and 0 < southward < eastward
+}
+
 test "only the east and west edges can join" {
   wind = Wind { east: -5.0, north: 5.0 }
   expect routes_in(wind)[0].east_west == :off_map

@@ -128,7 +128,10 @@ fn Model.spread(edit self, sketch: Sketch, season: Size, x: Int, y: Int, mm: F64
   ] {
     sent = per_speed * speed.abs()
     if 0 <= to_x < sketch.columns and 0 <= to_y < sketch.rows {
-      chill = max(sketch.celsius(season, x, y) - sketch.celsius(season, to_x, to_y), 0.0)
+      // What the air gains by going downhill doesn't count.
+      descent = max(sketch.cells[y][x].height - sketch.cells[to_y][to_x].height, 0)
+      cooling = sketch.celsius(season, x, y) - sketch.celsius(season, to_x, to_y)
+      chill = max(cooling + 0.65 * F64(descent), 0.0)
       kept = sent / (1.0 + chill / 15.0)
       @rain[season][to_y][to_x] += sent - kept
       @moving[to_y][to_x] += kept
