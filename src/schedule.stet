@@ -1,5 +1,8 @@
 // Chooses an order to visit cells in, so that water only reaches a cell that's already been emptied
 // when the wind goes around a loop.
+//
+// The order mustn't depend on heights or on amounts of water. Rounding keeps amounts in order at
+// each visit, so it's having the same visits that stops hills from adding a unit to a plain's rain.
 
 import graph { Graph }
 import ./grid { Grid }

@@ -23,6 +23,14 @@ pub fn part_of(water: Units, share: Share) -> Units {
   Int((i128(water) * i128(share) + whole / 2) / whole)
 }
 
+// Rounding keeps amounts in order, so it can't turn less water into more.
+pub proof fn rounding_keeps_order(less: Units, more: Units, large: Share, small: Share) {
+  require less <= more, large >= small
+
+  claim part_of(less, small) <= part_of(more, large)
+  claim less - part_of(less, large) <= more - part_of(more, small)
+}
+
 expect part_of(10, from_fraction(0.26)) == 3
 expect part_of(10, from_fraction(0.24)) == 2
 expect part_of(Int.max_value(), from_fraction(1.0)) == Int.max_value()

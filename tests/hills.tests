@@ -75,6 +75,15 @@ test "hills never make a plain wetter in winds that turn and loop" (
   expect_no_wetter(landscape, seasons, other_physics else Physics {}, 200.0, wraps)
 }
 
+// Each sea cell gives up at most some hundreds of units, so rounding decides where many of them go.
+test "rounding adds no unit to a plain, even in a loop" (seed: u64) {
+  var rng = random.new(seed)
+  landscape = rolling_landscape(edit rng)
+  seasons = List.filled_by(3, _ => gusty_season(landscape, edit rng))
+  physics = Physics { evaporation_mm: 0.002, days_aloft: F64(1 + rng.below(100)) }
+  expect_no_wetter(landscape, seasons, physics, 200.0, wraps: true)
+}
+
 // Generated values lean toward the ends of their ranges, where seas freeze or the first hill takes
 // all the water. These have open seas and low hills, so that a single unit can show.
 fn rolling_landscape(edit rng: random.Rng) -> Landscape {
