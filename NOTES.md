@@ -1,9 +1,7 @@
 # Notes
 
 ## Open questions about the spec
-- **Does a sea cell have a biome?** The spec says "every cell", so it does. Each row of the table is for land or for water, so that a warm, wet sea isn't called a forest. A table with no row for water has its sea cells reported as missing.
-- **Does air bring water from beyond the map?** The spec's sum has no term for that, so air arrives dry, and the year starts with dry air. A map with only a strip of sea upwind needs a higher evaporation rate.
-- **Is a biome chosen by the year or by the season?** By the year's rain and its mean warmth. So a table can't tell a monsoon from steady rain.
+None.
 
 ## Rules that must always hold
 1. No water appears or vanishes: the whole units that evaporated equal those rained out, still aloft and blown off the map, and none of those is negative.
@@ -14,6 +12,9 @@
 6. A climate that's missing from my table is reported with all of its cells, and no others.
 
 ## Other rules
+- Water cells have biomes too, and need a row of their own in the table. A table with no row for water has them reported as missing.
+- Air from beyond the map is dry, and so is the air at the year's start.
+- A biome goes by the whole year's rain and mean warmth, so a table can't tell a monsoon from steady rain.
 - Cells with the same sea's name are one sea, even if they don't touch.
 - Seas that sent a place equal amounts are listed in the order that they first appear on the map, reading from the northwest. Missing climates and their cells are in that order too.
 - Every cell has the same area, whatever its latitude, and the north and south edges never join.
