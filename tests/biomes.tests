@@ -1,4 +1,4 @@
-import rainshadow { Band, Climate, Conditions, MissingClimates, Physics, Rule }
+import rainshadow { Band, Climate, Conditions, Grid, MissingClimates, Physics, Rule, World }
 import ./maps { at, blowing, drawn }
 
 type Biome = ocean | tundra | desert | forest
@@ -52,4 +52,26 @@ test "bands that share their bounds have each value once" {
   bands: List<Band> = [:below(0), :between(0, 10), :at_least(10)]
   (value, expected) = each((-1, 0), (0, 1), (9, 1), (10, 2))
   expect bands.filter(band => band.has(value)) == [bands[expected]]
+}
+
+test "a lake is water to the table, at any height" {
+  surface = Grid<rainshadow.Surface<Char>>.filled_by(1, 1, _ => :lake('l', each(-400, 0, 3800)))
+  climate = Climate.new(World { ..drawn(["0"]), surface }, [blowing()])
+  expect climate.biomes([forest, ocean]).cells == [:ocean]
+  expect report(climate, [forest]) is not none
+}
+
+test "rain that's just short of a band's bound is below it" {
+  // In a calm, half of what the sea gives up in four days falls back on it.
+  (evaporation_mm, units, biome) = each((124.9995, 249_999, Biome.desert), (125.0, 250_000, :ocean))
+  physics = Physics { equator_celsius: 25.0, pole_celsius: 25.0, evaporation_mm }
+  climate = Climate.new(drawn(["s"]), [blowing(days: 4)], physics)
+  expect climate.rain(at(0)) == units
+  expect climate.biomes([Rule { ..desert, on: :water }, ocean]).cells == [biome]
+}
+
+test "warmth that's just short of a degree is below it" {
+  (celsius, whole) = each((-0.0001, -1), (0.0, 0), (9.9999, 9))
+  physics = Physics { equator_celsius: celsius, pole_celsius: celsius }
+  expect Climate.new(drawn(["0"]), [blowing()], physics).conditions(at(0)).celsius == whole
 }

@@ -1,4 +1,6 @@
 import rainshadow { Climate, Days, Kilometers, Mismatch, Physics, Season, Wind, World }
+import sim
+import tasks
 import ./maps { at, blowing, drawn }
 
 test "a ridge is wet, and casts a shadow on whichever side is downwind" {
@@ -64,4 +66,41 @@ test "the rain on the map balances the budget, at any scale" (
   budget = climate.budget()
   rained = [at(0, 0), at(1, 0), at(0, 1), at(1, 1)].sum(place => climate.rain(place))
   expect budget.evaporated == rained + budget.aloft + budget.blown_off
+}
+
+test "water that stays aloft longer is likelier to outlast the season" {
+  // The sea gives up 222,000 units, and `days_aloft` parts in `days_aloft` + 35 outlast the season.
+  (days_aloft, aloft) = each((2.0, 12_000), (35.0, 111_000), (105.0, 166_500))
+  climate = Climate.new(drawn(["s"], 0.0, 0.0), [blowing(days: 35)], Physics { days_aloft })
+  expect climate.budget().aloft == aloft
+}
+
+test "a chill of `halving_degrees` takes half of the air's water" {
+  // Climbing 2 km chills air by 13 degrees.
+  (halving_degrees, kept) = each((13, 0.5), (39, 0.75), (1, 1.0 / 14.0))
+  (seasons, physics) = ([blowing(east: 6.0)], Physics { halving_degrees })
+  over_plain = Climate.new(drawn(["s0"]), seasons, physics).budget().blown_off
+  over_ridge = Climate.new(drawn(["s2"]), seasons, physics).budget().blown_off
+  expect over_plain > 100_000 and (F64(over_ridge) - kept * F64(over_plain)).abs() <= 1.0
+}
+
+fn panics(ask: concurrent fn() -> Int) -> Bool {
+  sim.allow_panics(1)
+  _ = tasks.isolated(() => ask()) catch _ { return true }
+  false
+}
+
+test "a place that's off the map is never answered for" {
+  climate = Climate.new(drawn(["s0", "00"]), [blowing(east: 6.0)])
+  outside = each(at(2, 0), at(-1, 1), at(0, 2))
+  expect panics(() => climate.rain(outside))
+  expect panics(() => climate.conditions(outside).celsius)
+  expect panics(() => climate.seas_watering(outside).size)
+}
+
+test "a season that wasn't given is never answered for" {
+  climate = Climate.new(drawn(["s0"]), [blowing(east: 6.0)])
+  expect not panics(() => climate.rain(at(1), season: 0))
+  expect panics(() => climate.rain(at(1), season: 1))
+  expect panics(() => climate.seas_watering(at(1), season: 1).size)
 }
