@@ -1,90 +1,84 @@
-// Compares the package with a slow model, which has no whole units and moves all the water at once.
-// It shares none of the package's arithmetic, and has the default physics written into it.
+// A slow model, which has no whole units and moves all the water at once. It reads the fields of
+// the package's inputs, and shares none of its arithmetic.
 
-import rainshadow { Climate, Grid, Physics, Place, Season, Surface, Wind, World }
+import rainshadow { Climate, Conditions, Physics, Place, Season, Source, World }
 
-// Rounding to whole units misplaces some tens of them in a loop, however much water there is. So
-// the seas give up a hundred times the usual, which makes a wrong rate stand out from that.
-const evaporation_mm = 600.0
 const tolerance_mm = 1.0
 
-type Side = Int where 1 <= it <= 4
-type SeaName = Int where 0 <= it <= 1
-type Hundreds = Int where -4 <= it <= 50
-type Breeze = Int where -12 <= it <= 12
-type Tens = Int where -9 <= it <= 9
-type Months = Int where 1 <= it <= 12
+pub data Scene { world: World<Int>, seasons: List<Season>, physics: Physics }
 
-data CellSketch { sea: SeaName?, height: Hundreds, winds: [(Breeze, Breeze); 2] }
-data SeasonSketch { months: Months, sun: Tens }
+// Cells are numbered a row at a time.
+fn Scene.cell_count(self) -> Int { @world.surface.cells.size }
 
-data Sketch {
-  columns: Side,
-  rows: Side,
-  cells: [[CellSketch; 4]; 4],
-  latitudes: [Tens; 4],
-  seasons: [SeasonSketch; 2],
-  wraps: Bool,
+// Returns the cell that's one step away, or none if that's off the map.
+fn Scene.beside(self, cell: Int, right: Int, down: Int) -> Int? {
+  (columns, rows) = (@world.surface.columns, @world.surface.rows)
+  var x = cell % columns + right
+  y = cell / columns + down
+  if @world.wraps { x = (x + columns) % columns }
+  if 0 <= x < columns and 0 <= y < rows { y * columns + x } else { none }
 }
 
-fn Sketch.world(self) -> World<Int> {
-  surface = Grid<Surface<Int>>.filled_by(@columns, @rows, place => {
-    cell = @cells[place.row][place.column]
-    if cell.sea is some(sea) { :lake(sea, 100 * cell.height) } else { :land(100 * cell.height) }
-  })
-
-  latitudes = List<rainshadow.Latitude>.filled_by(@rows, row => F64(10 * @latitudes[row]))
-  World { surface, latitudes, cell_km: 200.0, wraps: @wraps }
+fn Scene.sea(self, cell: Int) -> Int? {
+  match @world.surface.cells[cell] {
+    :land(_) => none
+    :sea(name) => name
+    :lake(name, _) => name
+  }
 }
 
-fn Sketch.season(self, number: Size) -> Season {
-  winds = Grid<Wind>.filled_by(@columns, @rows, place => {
-    (east, north) = @wind(number, place.column, place.row)
-    Wind { east, north }
-  })
-
-  season = @seasons[number]
-  Season { days: 30 * season.months, winds: :by_cell(winds), sun_latitude: F64(10 * season.sun) }
+fn Scene.km_high(self, cell: Int) -> F64 {
+  match @world.surface.cells[cell] {
+    :land(meters) => F64(meters) / 1000.0
+    :sea(_) => 0.0
+    :lake(_, meters) => F64(meters) / 1000.0
+  }
 }
 
-fn Sketch.wrapped(self, x: Int) -> Int {
-  if @wraps { (x + @columns) % @columns } else { x }
+fn Scene.celsius(self, season: Season, cell: Int) -> F64 {
+  angle = (@world.latitudes[cell / @world.surface.columns] - season.sun_latitude / 2.0).abs()
+  sunlight = if angle > 90.0 { 0.0 } else { angle.to_radians().cos() }
+  exact = @physics.pole_celsius + sunlight * (@physics.equator_celsius - @physics.pole_celsius)
+
+  // Warmth is kept to four decimal places.
+  (exact * 10_000.0).round() / 10_000.0 - 6.5 * @km_high(cell)
 }
 
-fn Sketch.wind(self, season: Size, x: Int, y: Int) -> (F64, F64) {
-  (east, north) = @cells[y.clamp(0, @rows - 1)][@wrapped(x).clamp(0, @columns - 1)].winds[season]
-  (F64(east), F64(north))
+// Returns the speeds to the east and to the north.
+fn wind(season: Season, cell: Int) -> (F64, F64) {
+  match season.winds {
+    :everywhere(steady) => (steady.east, steady.north)
+    :by_cell(grid) => (grid.cells[cell].east, grid.cells[cell].north)
+  }
 }
 
-fn Sketch.celsius(self, season: Size, x: Int, y: Int) -> F64 {
-  angle = min((10 * @latitudes[y] - 5 * @seasons[season].sun).abs(), 90)
-  exact = 49.0 * F64(angle).to_radians().cos() - 22.0 - 0.65 * F64(@cells[y][x].height)
-  (exact * 10_000.0).round() / 10_000.0  // Warmth is kept to four decimal places.
-}
-
-// Millimeters of water, by row and then column.
-type Depths = [[F64; 4]; 4]
-
-const no_water: Depths = [[0.0; 4]; 4]
-
+// The lists have millimeters of water for each cell, and `rain` has one of those for each season.
 data Model {
-  moving: Depths = no_water,
-  aloft: Depths = no_water,
-  rain: [Depths; 2] = [no_water; 2],
+  moving: List<F64>,
+  aloft: List<F64>,
+  rain: List<List<F64>> = [],
   evaporated: F64 = 0.0,
   blown_off: F64 = 0.0,
 }
 
-fn follow(sketch: Sketch, sea: Int) -> Model {
-  var model = Model {}
-  for season in 0..2 {
+fn follow(scene: Scene, sea: Int) -> Model {
+  no_water = List.filled(scene.cell_count(), 0.0)
+  var model = Model { moving: no_water, aloft: no_water }
+  for number, season in scene.seasons {
+    celsius = List.filled_by(scene.cell_count(), cell => scene.celsius(season, cell))
+    model.rain.push(no_water)
     model.moving = replace(edit model.aloft, no_water)
-    model.evaporate(sketch, season, sea)
-    while model.moving.any(row => row.any(mm => mm > 0.001)) {
-      for y, row in replace(edit model.moving, no_water) {
-        for x, mm in row {
-          if mm > 0.0 { model.spread(sketch, season, x, y, mm) }
-        }
+    for cell in 0..scene.cell_count() {
+      if scene.sea(cell) == sea {
+        mm = F64(season.days) * scene.physics.evaporation_mm * max(celsius[cell] + 10.0, 0.0) / 35.0
+        model.moving[cell] += mm
+        model.evaporated += mm
+      }
+    }
+
+    while model.moving.any(mm => mm > 0.001) {
+      for cell, mm in replace(edit model.moving, no_water) {
+        if mm > 0.0 { model.spread(scene, number, celsius, cell, mm) }
       }
     }
   }
@@ -92,101 +86,97 @@ fn follow(sketch: Sketch, sea: Int) -> Model {
   model
 }
 
-fn Model.evaporate(edit self, sketch: Sketch, season: Size, sea: Int) {
-  days = F64(30 * sketch.seasons[season].months)
-  for y in 0..sketch.rows {
-    for x in 0..sketch.columns {
-      if sketch.cells[y][x].sea is some(name) and name == sea {
-        mm = days * evaporation_mm * max(sketch.celsius(season, x, y) + 10.0, 0.0) / 35.0
-        @moving[y][x] += mm
-        @evaporated += mm
-      }
-    }
-  }
-}
-
-fn Model.spread(edit self, sketch: Sketch, season: Size, x: Int, y: Int, mm: F64) {
-  (east, north) = sketch.wind(season, x, y)
+fn Model.spread(edit self, scene: Scene, number: Size, celsius: [F64], cell: Int, mm: F64) {
+  season = scene.seasons[number]
+  (east, north) = wind(season, cell)
   leaving = east.abs() + north.abs()
-  entering = max(sketch.wind(season, x - 1, y).0, 0.0)
-    - min(sketch.wind(season, x + 1, y).0, 0.0)
-    + max(sketch.wind(season, x, y + 1).1, 0.0)
-    - min(sketch.wind(season, x, y - 1).1, 0.0)
+  entering = max(wind(season, scene.beside(cell, -1, 0) else cell).0, 0.0)
+    - min(wind(season, scene.beside(cell, 1, 0) else cell).0, 0.0)
+    + max(wind(season, scene.beside(cell, 0, 1) else cell).1, 0.0)
+    - min(wind(season, scene.beside(cell, 0, -1) else cell).1, 0.0)
 
   // Each fate is weighed as the speed that would cross a cell in the time that it takes.
-  one_day = 200_000.0 / 86_400.0
-  raining = one_day / 4.0 + max(entering - leaving, 0.0)
-  staying = one_day / F64(30 * sketch.seasons[season].months)
+  one_day = 1000.0 * scene.world.cell_km / 86_400.0
+  raining = one_day / scene.physics.days_aloft + max(entering - leaving, 0.0)
+  staying = one_day / F64(season.days)
   per_speed = mm / (raining + staying + leaving)
-  @rain[season][y][x] += per_speed * raining
-  @aloft[y][x] += per_speed * staying
+  @rain[number][cell] += per_speed * raining
+  @aloft[cell] += per_speed * staying
 
-  beside = sketch.wrapped(if east > 0.0 { x + 1 } else { x - 1 })
-  for (to_x, to_y, speed) in [
-    (beside, y, east),
-    (x, if north > 0.0 { y - 1 } else { y + 1 }, north),
+  for (downwind, speed) in [
+    (scene.beside(cell, if east > 0.0 { 1 } else { -1 }, 0), east),
+    (scene.beside(cell, 0, if north > 0.0 { -1 } else { 1 }), north),
   ] {
     sent = per_speed * speed.abs()
-    if 0 <= to_x < sketch.columns and 0 <= to_y < sketch.rows {
+    if downwind is some(next) {
       // What the air gains by going downhill doesn't count.
-      descent = max(sketch.cells[y][x].height - sketch.cells[to_y][to_x].height, 0)
-      cooling = sketch.celsius(season, x, y) - sketch.celsius(season, to_x, to_y)
-      chill = max(cooling + 0.65 * F64(descent), 0.0)
-      kept = sent / (1.0 + chill / 15.0)
-      @rain[season][to_y][to_x] += sent - kept
-      @moving[to_y][to_x] += kept
+      descent = max(scene.km_high(cell) - scene.km_high(next), 0.0)
+      chill = max(celsius[cell] - celsius[next] + 6.5 * descent, 0.0)
+      kept = sent / (1.0 + chill / F64(scene.physics.halving_degrees))
+      @rain[number][next] += sent - kept
+      @moving[next] += kept
     } else {
       @blown_off += sent
     }
   }
 }
 
-fn is_close(units: Int, mm: F64) -> Bool { (F64(units) / 1000.0 - mm).abs() < tolerance_mm }
-
-test "each sea's rain and the budget match the model's" (sketch: Sketch) { compare(sketch) }
-
-// Rounding misplaces about 50 units here, as the last of the water goes around.
-test "a leaky loop around the world matches the model" {
-  winds: [[(Breeze, Breeze); 4]; 4] = [
-    [(0, 1), (0, 5), (0, 0), (0, 4)],
-    [(-8, 1), (-9, 1), (-9, 0), (-8, 1)],
-    [(0, -1), (-1, 0), (-1, 0), (0, 1)],
-    [(-2, 0), (0, 0), (0, 0), (2, 2)],
-  ]
-
-  var cells = [[CellSketch { sea: none, height: 0, winds: [(0, 0); 2] }; 4]; 4]
-  for y, row in winds {
-    for x, wind in row { cells[y][x].winds[1] = wind }
+// Expects all that the package says of a scene's water and warmth to match the model.
+pub fn compare(scene: Scene) {
+  climate = Climate.new(scene.world, scene.seasons, scene.physics)
+  var models = Map<Int, Model>()
+  for cell in 0..scene.cell_count() {
+    if scene.sea(cell) is some(sea) and not models.has(sea) { models[sea] = follow(scene, sea) }
   }
 
-  cells[2][2].sea = 1
-  cells[2][2].winds[0] = (0, -1)
-  cells[3][3].sea = 0
-
-  seasons = [SeasonSketch { months: 1, sun: 0 }; 2]
-  compare(Sketch { columns: 4, rows: 4, cells, latitudes: [0; 4], seasons, wraps: true })
-}
-
-fn compare(sketch: Sketch) {
-  climate =
-    Climate.new(sketch.world(), [sketch.season(0), sketch.season(1)], Physics { evaporation_mm })
-  models = [follow(sketch, 0), follow(sketch, 1)]
-
   var rained = 0
-  for place in Grid<Place>.filled_by(sketch.columns, sketch.rows, place => place).cells {
+  for cell in 0..scene.cell_count() {
+    place = Place {
+      column: cell % scene.world.surface.columns,
+      row: cell / scene.world.surface.columns,
+    }
+
     rained += climate.rain(place)
-    for season in 0..2 {
+    compare_conditions(scene, cell, climate, place)
+    for season in 0..scene.seasons.size {
       sources = climate.seas_watering(place, season)
       expect sources.sum(source => source.rain) == climate.rain(place, season)
       for sea, model in models {
-        units = sources.first_where(source => source.sea == sea)?.rain else 0
-        expect is_close(units, model.rain[season][place.row][place.column])
+        expect is_close(sent_by(sea, sources), model.rain[season][cell])
       }
+    }
+
+    for sea, _ in models {
+      by_season = List.filled_by(scene.seasons.size, season => {
+        sent_by(sea, climate.seas_watering(place, season))
+      })
+
+      expect sent_by(sea, climate.seas_watering(place)) == by_season.sum()
     }
   }
 
   budget = climate.budget()
   expect budget.evaporated == rained + budget.aloft + budget.blown_off
-  expect is_close(budget.evaporated, models[0].evaporated + models[1].evaporated)
-  expect is_close(budget.blown_off, models[0].blown_off + models[1].blown_off)
+  expect is_close(budget.evaporated, models.values().sum(model => model.evaporated))
+  expect is_close(budget.aloft, models.values().sum(model => model.aloft.sum()))
+  expect is_close(budget.blown_off, models.values().sum(model => model.blown_off))
 }
+
+fn compare_conditions(scene: Scene, cell: Int, climate: Climate<Int>, place: Place) {
+  mean = scene.seasons.sum(season => F64(season.days) * scene.celsius(season, cell))
+    / scene.seasons.sum(season => F64(season.days))
+
+  // The package rounds the mean down, to four places. The last digits allow for the model's floats.
+  expect -0.000_000_1 < mean - climate.celsius(place) < 0.000_100_1
+  expect climate.conditions(place) == Conditions {
+    on: if scene.sea(cell) is none { :land } else { :water },
+    celsius: try climate.celsius(place).floor().to_int(),
+    rain_mm: try climate.rain_mm(place).floor().to_int(),
+  }
+}
+
+fn sent_by(sea: Int, sources: [Source<Int>]) -> Int {
+  sources.first_where(source => source.sea == sea)?.rain else 0
+}
+
+fn is_close(units: Int, mm: F64) -> Bool { (F64(units) / 1000.0 - mm).abs() < tolerance_mm }
