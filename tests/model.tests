@@ -3,8 +3,6 @@
 
 import rainshadow { Climate, Conditions, Physics, Place, Season, Source, World }
 
-const tolerance_mm = 1.0
-
 pub data Scene { world: World<Int>, seasons: List<Season>, physics: Physics }
 
 // Cells are numbered a row at a time.
@@ -129,6 +127,7 @@ pub fn compare(scene: Scene) {
     if scene.sea(cell) is some(sea) and not models.has(sea) { models[sea] = follow(scene, sea) }
   }
 
+  evaporated = models.values().sum(model => model.evaporated)
   var rained = 0
   for cell in 0..scene.cell_count() {
     place = Place {
@@ -142,7 +141,7 @@ pub fn compare(scene: Scene) {
       sources = climate.seas_watering(place, season)
       expect sources.sum(source => source.rain) == climate.rain(place, season)
       for sea, model in models {
-        expect is_close(sent_by(sea, sources), model.rain[season][cell])
+        expect is_close(sent_by(sea, sources), model.rain[season][cell], evaporated)
       }
     }
 
@@ -157,9 +156,9 @@ pub fn compare(scene: Scene) {
 
   budget = climate.budget()
   expect budget.evaporated == rained + budget.aloft + budget.blown_off
-  expect is_close(budget.evaporated, models.values().sum(model => model.evaporated))
-  expect is_close(budget.aloft, models.values().sum(model => model.aloft.sum()))
-  expect is_close(budget.blown_off, models.values().sum(model => model.blown_off))
+  expect is_close(budget.evaporated, evaporated, evaporated)
+  expect is_close(budget.aloft, models.values().sum(model => model.aloft.sum()), evaporated)
+  expect is_close(budget.blown_off, models.values().sum(model => model.blown_off), evaporated)
 }
 
 fn compare_conditions(scene: Scene, cell: Int, climate: Climate<Int>, place: Place) {
@@ -179,4 +178,8 @@ fn sent_by(sea: Int, sources: [Source<Int>]) -> Int {
   sources.first_where(source => source.sea == sea)?.rain else 0
 }
 
-fn is_close(units: Int, mm: F64) -> Bool { (F64(units) / 1000.0 - mm).abs() < tolerance_mm }
+// A millimeter allows for rounding to whole units. A share is also rounded, by up to half a part in
+// 2^30, and water may pass a hundred of them. That's the larger limit past 20 km of evaporation.
+fn is_close(units: Int, mm: F64, evaporated_mm: F64) -> Bool {
+  (F64(units) / 1000.0 - mm).abs() < max(1.0, evaporated_mm / 20_000_000.0)
+}

@@ -1,6 +1,7 @@
 // The maps and years on which the package is compared with the slow model.
 
-import rainshadow { Grid, Physics, Season, Surface, Wind, World }
+import rainshadow { Days, Grid, Kilometers, Latitude, Physics, Season, Surface, Wind, World }
+import random
 import ./model { Scene }
 
 // Rounding to whole units misplaces some tens of them in a loop, however much water there is. So
@@ -82,4 +83,112 @@ test "a leaky loop around the world matches the model" {
 
   seasons = [SeasonSketch { months: 1, sun: 0 }; 2]
   compare(Sketch { columns: 4, rows: 4, cells, latitudes: [0; 4], seasons, wraps: true })
+}
+
+// Seas, lakes and land, with up to four names of water, in no particular order.
+fn random_world(columns: Int, rows: Int, cell_km: Kilometers, edit rng: random.Rng) -> World<Int> {
+  highest = 5 * 10.pow(rng.below(4))
+  surface = Grid<Surface<Int>>.filled_by(columns, rows, _ => {
+    (name, height) = (7 * rng.below(4), rng.between(-highest / 10, highest))
+    match rng.below(6) {
+      0 => :sea(name)
+      1 => :lake(name, height)
+      else => :land(height)
+    }
+  })
+
+  (north, south) = (180.0 * rng.float() - 90.0, 180.0 * rng.float() - 90.0)
+  latitudes = rainshadow.latitudes_between(north, south, rows)
+  World { surface, latitudes, cell_km, wraps: rng.chance(0.5) }
+}
+
+// Rounding misplaces more in a loop the more cells the water crosses before it falls, so this wind
+// takes it across some tens of them, however wide they are.
+fn random_season(world: World<Int>, physics: Physics, edit rng: random.Rng) -> Season {
+  fastest = min(20.0 * world.cell_km / 86.4 / physics.days_aloft, 100.0)
+  steady = random_wind(fastest, edit rng)
+  gusts = Grid<Wind>.filled_by(world.surface.columns, world.surface.rows, _ => {
+    if rng.chance(0.5) { steady } else { random_wind(fastest, edit rng) }
+  })
+
+  Season {
+    days: 1 + rng.below(10.pow(rng.below(4))),
+    winds: if rng.chance(0.3) { :everywhere(steady) } else { :by_cell(gusts) },
+    sun_latitude: 120.0 * rng.float() - 60.0,
+  }
+}
+
+fn random_wind(fastest: F64, edit rng: random.Rng) -> Wind {
+  speeds = List.filled_by(2, _ => if rng.chance(0.2) { 0.0 } else { 2.0 * rng.float() - 1.0 })
+  Wind { east: fastest * speeds[0], north: fastest * speeds[1] }
+}
+
+fn random_scene(columns: Int, rows: Int, edit rng: random.Rng) -> Scene {
+  physics = Physics {
+    equator_celsius: 60.0 * rng.float(),
+    pole_celsius: 80.0 * rng.float() - 50.0,
+    evaporation_mm: 100.0 + 900.0 * rng.float(),
+    days_aloft: F64(10.0).pow(3.0 * rng.float() - 1.0),
+    halving_degrees: 1 + rng.below(10.pow(1 + rng.below(3))),
+  }
+
+  world = random_world(columns, rows, F64(10.0).pow(6.0 * rng.float() - 2.0), edit rng)
+  seasons = List.filled_by(1 + rng.below(5), _ => random_season(world, physics, edit rng))
+  Scene { world, seasons, physics }
+}
+
+test "seas and lakes match the model at other rates, scales and numbers of seasons" (seed: u64) {
+  var rng = random.new(seed)
+  model.compare(random_scene(1 + rng.below(7), 1 + rng.below(7), edit rng))
+}
+
+// A sea's rain is stored in blocks of 128 cells, and these maps take several.
+test "large, wide and tall maps match the model" {
+  (columns, rows) = each((23, 17), (150, 2), (2, 150))
+  var rng = random.new(each(1, 2))
+  model.compare(random_scene(columns, rows, edit rng))
+}
+
+// Generated values lean toward the ends of their ranges. There's no loop, which could take hours.
+test "steady winds match the model at any settings" (
+  seed: u64,
+  cell_km: Kilometers,
+  year: [(Days, Wind, Latitude); 3],
+  physics: Physics,
+) {
+  var rng = random.new(seed)
+  world = World { ..random_world(5, 4, cell_km, edit rng), wraps: false }
+  seasons = year.map(((days, wind, sun_latitude)) => {
+    Season { days, winds: :everywhere(wind), sun_latitude }
+  })
+
+  model.compare(Scene { world, seasons, physics })
+}
+
+// The rounding of shares moves a millimeter here, of the five billion that evaporate.
+test "centuries of steaming seas match the model" {
+  var rng = random.new(0)
+  model.compare(Scene {
+    world: World { ..random_world(5, 4, 250_000.0, edit rng), wraps: false },
+    seasons: [
+      Season { days: 1, winds: :everywhere(Wind {}) },
+      Season {
+        days: 97_403,
+        winds: :everywhere(Wind { east: 1000.0, north: 500.0 }),
+        sun_latitude: -30.0,
+      },
+      Season {
+        days: 103_898,
+        winds: :everywhere(Wind { east: 1000.0, north: 1000.0 }),
+        sun_latitude: -7.0,
+      },
+    ],
+    physics: Physics {
+      equator_celsius: 172.0,
+      pole_celsius: 0.0,
+      evaporation_mm: 850.0,
+      days_aloft: 1.0,
+      halving_degrees: 1,
+    },
+  })
 }
