@@ -3,7 +3,7 @@
 
 pub module
 
-import ./src/biomes
+import ./src/biomes { is_missing, is_tidy, suits }
 import ./src/grid
 import ./src/physics { Warmth, per_degree }
 import ./src/rainfall { Rainfall, added }
@@ -65,6 +65,8 @@ pub fn Climate.new<Sea: Owned + Key + Copy>(
   seasons: [Season],
   physics: Physics = Physics {},
 ) -> Climate<Sea> fails Mismatch | TooMuchWater {
+  claim if succeeds { covers_match(result.sites, world.surface) }
+
   check_fit(world, seasons)
 
   cells_by_sea = find_seas(world.surface)
@@ -92,6 +94,14 @@ pub fn Climate.celsius(self, place: Place) -> F64 {
 
 // Returns what a table of biomes is matched against.
 pub fn Climate.conditions(self, place: Place) -> Conditions {
+  // Both numbers are rounded down.
+  claim if @rain(place) returns units {
+    result.rain_mm * 1000 <= units < (result.rain_mm + 1) * 1000
+  }
+
+  claim result.celsius * 10_000 <= @sites.at(place).mean_warmth < (result.celsius + 1) * 10_000
+  claim result.on == @sites.at(place).cover
+
   site = @sites.at(place)
   Conditions {
     on: site.cover,
@@ -103,7 +113,39 @@ pub fn Climate.conditions(self, place: Place) -> Conditions {
 // Gives each cell the biome of the first rule that fits it, or fails with the cells that none fits.
 pub fn Climate.biomes<Sea: Owned, Biome: Owned + Copy>(self, rules: [Rule<Biome>]) -> Grid<Biome>
     fails MissingClimates {
+  claim if succeeds {
+    result.columns == @sites.columns and result.rows == @sites.rows and every place: Place {
+      if @sites.has(place) {
+        conditions = @conditions(place)
+        rules.first_where(rule => suits(rule, conditions)) is some(first)
+          and identical(result.at(place), first.biome)
+      }
+    }
+  }
+
+  // A report has some cell in it. It has each cell that no row fits, under that cell's own climate,
+  // and nothing else.
+  claim if fails MissingClimates(report) { not report.cells.is_empty() and is_tidy(report.cells) }
+  claim if fails MissingClimates(report) {
+    every place: Place {
+      if @sites.has(place) and is_missing(@conditions(place), rules) {
+        report.cells.get(@conditions(place)) is some(places) and places.has(place)
+      }
+    }
+  }
+
+  claim if fails MissingClimates(report) {
+    every conditions, places in report.cells {
+      is_missing(conditions, rules)
+        and every place in places { @sites.has(place) and @conditions(place) == conditions }
+    }
+  }
+
   map = Grid<Conditions>.filled_by(@sites.columns, @sites.rows, place => @conditions(place))
+  prove every place: Place {
+    if @sites.has(place) { map.cells[map.index(place)] == @conditions(place) }
+  }
+
   biomes.assign(map, rules)
 }
 
@@ -162,6 +204,8 @@ fn find_seas<Sea: Owned + Key + Copy>(surface: Grid<Surface<Sea>>) -> Map<Sea, L
 }
 
 fn survey<Sea: Owned>(world: World<Sea>, seasons: [Season], physics: Physics) -> Grid<Site> {
+  claim covers_match(result, world.surface)
+
   var warmth_days = List.filled(world.surface.cells.size, 0)
   for season in seasons {
     for cell, warmth in routes.warmths(world, season, physics) {
@@ -176,4 +220,13 @@ fn survey<Sea: Owned>(world: World<Sea>, seasons: [Season], physics: Physics) ->
       mean_warmth: warmth_days[world.surface.index(place)].floor_div(days),
     }
   })
+}
+
+// There's a site for each cell, and seas and lakes are both water.
+spec fn covers_match<Sea: Owned>(sites: Grid<Site>, surface: Grid<Surface<Sea>>) -> Bool {
+  sites.columns == surface.columns
+    and sites.rows == surface.rows
+    and every cell, site in sites.cells {
+      (site.cover is :water) == (surface.cells[cell] is :sea(_) | :lake(_, _))
+    }
 }

@@ -33,11 +33,43 @@ pub data Rule<Biome: Owned> {
 }
 
 pub fn Rule.fits(self, conditions: Conditions) -> Bool {
+  claim result == suits(self, conditions)
+
   @on == conditions.on and @celsius.has(conditions.celsius) and @rain_mm.has(conditions.rain_mm)
+}
+
+// What it means for a row to fit. The claims use this, so that they share no slip with `fits`.
+pub spec fn suits<Biome: Owned>(rule: Rule<Biome>, conditions: Conditions) -> Bool {
+  rule.on == conditions.on
+    and not excludes(rule.celsius, conditions.celsius)
+    and not excludes(rule.rain_mm, conditions.rain_mm)
+}
+
+spec fn excludes(band: Band, value: Int) -> Bool {
+  (band is :at_least(low) | :between(low, _) and value < low)
+    or (band is :below(high) | :between(_, high) and value >= high)
+}
+
+pub spec fn is_missing<Biome: Owned>(conditions: Conditions, rules: [Rule<Biome>]) -> Bool {
+  every rule in rules { not suits(rule, conditions) }
 }
 
 // Each climate that no row fits, with all the cells that have it.
 pub data MissingClimates { cells: Map<Conditions, List<Place>> }
+
+// Each climate has some cells, and they're in reading order, so none of them is there twice. The
+// climates are in the order of their first cells.
+pub spec fn is_tidy(gaps: Map<Conditions, List<Place>>) -> Bool {
+  lists = gaps.values()
+  (every _, places in gaps {
+    places.size > 0 and every j in 0..places.size {
+      every i in 0..j { places[i].is_before(places[j]) }
+    }
+  })
+    and every j in 0..lists.size {
+      every i in 0..j { lists[i][0].is_before(lists[j][0]) }
+    }
+}
 
 const climates_shown = 3
 
@@ -62,16 +94,16 @@ pub MissingClimates is Shown {
 
 pub fn assign<Biome: Owned + Copy>(map: Grid<Conditions>, rules: [Rule<Biome>]) -> Grid<Biome>
     fails MissingClimates {
-  claim fails == map.cells.any(conditions => not is_covered(conditions, rules))
+  claim fails == map.cells.any(conditions => is_missing(conditions, rules))
   claim if fails MissingClimates(report) {
-    lists_the_gaps(report.cells, map, rules, map.cells.size)
+    lists_the_gaps(report.cells, map, rules, map.cells.size) and is_tidy(report.cells)
   }
 
   claim if succeeds {
     result.columns == map.columns
       and result.rows == map.rows
       and every cell, conditions in map.cells {
-        rules.first_where(rule => rule.fits(conditions)) is some(first)
+        rules.first_where(rule => suits(rule, conditions)) is some(first)
           and identical(result.cells[cell], first.biome)
       }
   }
@@ -93,12 +125,12 @@ fn find_gaps<Biome: Owned>(
   map: Grid<Conditions>,
   rules: [Rule<Biome>],
 ) -> Map<Conditions, List<Place>> {
-  claim lists_the_gaps(result, map, rules, map.cells.size)
-  claim result.is_empty() == map.cells.all(conditions => is_covered(conditions, rules))
+  claim lists_the_gaps(result, map, rules, map.cells.size) and is_tidy(result)
+  claim result.is_empty() == map.cells.all(conditions => not is_missing(conditions, rules))
 
   var gaps = Map<Conditions, List<Place>>()
   for cell, conditions in map.cells {
-    invariant lists_the_gaps(gaps, map, rules, cell)
+    invariant lists_the_gaps(gaps, map, rules, cell) and is_tidy(gaps)
 
     if not is_covered(conditions, rules) {
       gaps.get_or_insert(conditions, []).push(map.place(cell))
@@ -109,7 +141,7 @@ fn find_gaps<Biome: Owned>(
 }
 
 // Each of the first `count` cells that no row fits is listed under its climate, and each place
-// that's listed has that climate and no row.
+// that's listed is one of those cells, and has that climate.
 spec fn lists_the_gaps<Biome: Owned>(
   gaps: Map<Conditions, List<Place>>,
   map: Grid<Conditions>,
@@ -117,12 +149,13 @@ spec fn lists_the_gaps<Biome: Owned>(
   count: Int,
 ) -> Bool {
   (every cell, conditions in map.cells {
-    if cell < count and not is_covered(conditions, rules) {
+    if cell < count and is_missing(conditions, rules) {
       gaps.get(conditions) is some(places) and places.has(map.place(cell))
     }
   })
     and every conditions, places in gaps {
-      not is_covered(conditions, rules)
-        and every place in places { map.has(place) and map.at(place) == conditions }
+      is_missing(conditions, rules) and every place in places {
+        map.has(place) and map.index(place) < count and map.at(place) == conditions
+      }
     }
 }

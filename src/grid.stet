@@ -7,6 +7,11 @@ pub Place is Shown {
   fn text(self) -> Text { "({@column}, {@row})" }
 }
 
+// Whether this place comes first, reading a row at a time from the northwest.
+pub spec fn Place.is_before(self, other: Place) -> Bool {
+  @row < other.row or (@row == other.row and @column < other.column)
+}
+
 // A number of columns or rows.
 pub type Extent = Int where it >= 1
 
