@@ -56,6 +56,7 @@ pub fn latitudes_between(north: Latitude, south: Latitude, rows: Extent) -> List
 // A year of rain and warmth over a map. Its methods take places that are on the map, and seasons by
 // their position in the list that it was given. With no season, they answer for the whole year.
 pub type Climate<Sea: Owned> { sites: Grid<Site>, seas: List<Sea>, year: Year }
+  claim has_no_repeats(@seas)
 
 // `mean_warmth` is over the year, and is rounded down.
 type Site { cover: Cover, mean_warmth: Warmth }
@@ -161,16 +162,72 @@ pub fn Climate.seas_watering<Sea: Owned + Copy>(
   claim if @rain(place, season) returns total { result.sum(source => source.rain) == total }
   claim every source in result { source.rain > 0 }
 
+  // Each amount is what the sea of that name sent, and no sea that sent some is left out.
+  spec cell = @sites.index(place)
+
+  claim every source in result {
+    0 <= @number_of(source.sea) < @seas.size
+      and source.rain == @sent(@number_of(source.sea), cell, season)
+  }
+
+  claim every number, name in @seas {
+    if @sent(number, cell, season) > 0 {
+      any source in result { identical(source.sea, name) }
+    }
+  }
+
+  // No sea is listed twice. The largest amounts come first, and ties are in the order of `seas`.
+  claim every j in 0..result.size {
+    every i in 0..j {
+      (earlier, later) = (result[i], result[j])
+      not identical(earlier.sea, later.sea)
+        and earlier.rain >= later.rain
+        and if earlier.rain == later.rain { @number_of(earlier.sea) < @number_of(later.sea) }
+    }
+  }
+
   by_sea = origins(@rainfalls(season), @sites.index(place), @seas.size)
+  prove every number, name in @seas { @number_of(name) == number }
+  prove every number, units in by_sea { units == @sent(number, cell, season) }
   var sources = List<Source<Sea>>()
   for number, rain in by_sea {
     invariant sources.sum(source => source.rain) == by_sea[..number].sum()
+    invariant every source in sources {
+      0 <= @number_of(source.sea) < number and source.rain == by_sea[@number_of(source.sea)]
+    }
+
+    invariant every done in 0..number {
+      if by_sea[done] > 0 {
+        any source in sources { identical(source.sea, @seas[done]) }
+      }
+    }
+
+    invariant every j in 0..sources.size {
+      every i in 0..j { @number_of(sources[i].sea) < @number_of(sources[j].sea) }
+    }
 
     if rain > 0 { sources.push(Source { sea: @seas[number], rain }) }
   }
 
   sources.sort_by(source => -source.rain)
   sources
+}
+
+// The position of a name in `seas`, or -1.
+spec fn Climate.number_of(self, name: Sea) -> Int {
+  @seas.find_where(sea => identical(sea, name)) else -1
+}
+
+// What the sea of this number sent to a cell, in one season or in the whole year.
+spec fn Climate.sent(self, sea: Int, cell: Size, season: Size?) -> Int {
+  number = season else return @year.seasons.sum(rainfall => rainfall.sent(sea, cell))
+  if number < @year.seasons.size { @year.seasons[number].sent(sea, cell) } else { 0 }
+}
+
+spec fn has_no_repeats<Sea: Exact>(names: [Sea]) -> Bool {
+  every j in 0..names.size {
+    every i in 0..j { not identical(names[i], names[j]) }
+  }
 }
 
 pub fn Climate.budget(self) -> Budget {
@@ -187,9 +244,19 @@ fn Climate.rainfalls(self, season: Size?) -> [Rainfall] {
 // Returns what each sea sent to a cell, over all of these seasons.
 fn origins(rainfalls: [Rainfall], cell: Size, sea_count: Size) -> List<Units> {
   claim result.sum() == rainfalls.sum(rainfall => rainfall.by_cell.get(cell) else 0)
+  claim result.size == sea_count
+  claim every sea, units in result { units == rainfalls.sum(rainfall => rainfall.sent(sea, cell)) }
 
   var by_sea = dry(sea_count)
-  for rainfall in rainfalls { by_sea = added(by_sea, rainfall.origins(cell)) }
+  for at, rainfall in rainfalls {
+    invariant by_sea.size == sea_count
+    invariant every sea, units in by_sea {
+      units == rainfalls[..at].sum(done => done.sent(sea, cell))
+    }
+
+    by_sea = added(by_sea, rainfall.origins(cell))
+  }
+
   by_sea
 }
 

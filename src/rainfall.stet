@@ -7,8 +7,16 @@ import ./transport { dry }
 pub type Rainfall { pub readonly by_cell: List<Units>, by_sea: List<Footprint> }
   claim every cell in 0..@by_cell.size { @by_cell[cell] == @by_sea.sum(sea => sea.at(cell)) }
 
+pub spec fn Rainfall.sea_count(self) -> Int { @by_sea.size }
+
+// What's on record as having fallen on a cell from the sea of this number.
+pub spec fn Rainfall.sent(self, sea: Int, cell: Size) -> Int {
+  if 0 <= sea < @by_sea.size { @by_sea[sea].at(cell) } else { 0 }
+}
+
 pub fn Rainfall.new(cell_count: Size) -> Rainfall {
   claim result.by_cell.size == cell_count and result.by_cell.sum() == 0
+  claim result.sea_count() == 0
 
   Rainfall { by_cell: dry(cell_count), by_sea: [] }
 }
@@ -16,6 +24,15 @@ pub fn Rainfall.new(cell_count: Size) -> Rainfall {
 pub fn Rainfall.add_sea(edit self, rain: [Units]) {
   require rain.size == @by_cell.size
   claim @by_cell.sum() == (old @by_cell).sum() + rain.sum()
+
+  // The rain goes on record under the next number, and the other seas' records stay as they are.
+  spec newest = (old self).sea_count()
+
+  claim @sea_count() == newest + 1 and @by_cell.size == rain.size
+  claim every cell in 0..rain.size { @sent(newest, cell) == rain[cell] }
+  claim every sea in 0..newest {
+    every cell in 0..rain.size { @sent(sea, cell) == (old self).sent(sea, cell) }
+  }
 
   @by_cell = added(@by_cell, rain)
   @by_sea.push(Footprint.of(rain))
@@ -25,6 +42,7 @@ pub fn Rainfall.add_sea(edit self, rain: [Units]) {
 pub fn Rainfall.origins(self, cell: Size) -> List<Units> {
   require cell < @by_cell.size
   claim result.sum() == @by_cell[cell]
+  claim result.size == @sea_count() and every sea, units in result { units == @sent(sea, cell) }
 
   @by_sea.map(sea => sea.at(cell))
 }
