@@ -8,6 +8,7 @@ import ./src/grid
 import ./src/physics { Warmth, per_degree }
 import ./src/rainfall { Rainfall, added }
 import ./src/routes
+import ./src/seas { are_the_seas, find_seas }
 import ./src/share
 import ./src/transport { dry }
 import ./src/world { check_fit }
@@ -67,6 +68,7 @@ pub fn Climate.new<Sea: Owned + Key + Copy>(
   physics: Physics = Physics {},
 ) -> Climate<Sea> fails Mismatch | TooMuchWater {
   claim if succeeds { covers_match(result.sites, world.surface) }
+  claim if succeeds { are_the_seas(result.seas, world.surface.cells) }
 
   check_fit(world, seasons)
 
@@ -258,16 +260,6 @@ fn origins(rainfalls: [Rainfall], cell: Size, sea_count: Size) -> List<Units> {
   }
 
   by_sea
-}
-
-// Lists the cells of each sea. Cells with the same name are one sea, even if they don't touch.
-fn find_seas<Sea: Owned + Key + Copy>(surface: Grid<Surface<Sea>>) -> Map<Sea, List<Size>> {
-  var cells_by_sea = Map<Sea, List<Size>>()
-  for index, cell in surface.cells {
-    if cell.water() is some(name) { cells_by_sea.get_or_insert(name, []).push(index) }
-  }
-
-  cells_by_sea
 }
 
 fn survey<Sea: Owned>(world: World<Sea>, seasons: [Season], physics: Physics) -> Grid<Site> {
