@@ -14,6 +14,12 @@ import ./world { Winds }
 // in loops. `group_ends` has the position in `cells` that follows each group.
 pub data Schedule { cells: List<u32>, group_ends: List<u32> }
 
+pub spec fn Schedule.group(self, number: Int) -> [u32] {
+  start = @group_ends.get(number - 1) else 0
+  end = @group_ends.get(number) else 0
+  if start <= end <= @cells.size { @cells[start..end] } else { [] }
+}
+
 pub fn Schedule.of<T: Owned>(map: Grid<T>, winds: Winds, routes: [Route]) -> Schedule {
   downwind = Graph.of(routes, (edit edges, route) => {
     if route.zonal > 0 and route.east_west is :to(cell, _) { edges.add(cell) }

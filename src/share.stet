@@ -15,10 +15,12 @@ pub fn from_fraction(fraction: F64) -> Share {
   Share((fraction * F64(whole)).round().to_int() else panic("a fraction is a finite number"))
 }
 
+pub spec fn nearest_part(water: Int, share: Share) -> Int { (water * share + whole / 2) / whole }
+
 // Rounds to the nearest unit.
 pub fn part_of(water: Units, share: Share) -> Units {
   claim result <= water
-  claim result == (water * share + whole / 2) / whole
+  claim result == nearest_part(water, share)
 
   Int((i128(water) * i128(share) + whole / 2) / whole)
 }

@@ -1,0 +1,78 @@
+// Says exactly where a season's water goes, in terms that only claims use. transport.stet is proved
+// to do the same, so what's proved of a Flow is true of the real water.
+
+import ./routes { Hop, Route }
+import ./schedule { Schedule }
+import ./share { nearest_part }
+
+// The units at each cell that are still on the move, that have fallen, and that will stay aloft.
+pub spec data Flow { moving: [Int], rain: [Int], aloft: [Int] }
+
+pub spec fn Flow.of(water: [Int]) -> Flow {
+  Flow { moving: water, rain: water.map(_ => 0), aloft: water.map(_ => 0) }
+}
+
+// Air crosses a hop with these units. It drops the hop's share of them on the cell that it enters,
+// and carries the rest on from there.
+pub spec fn Flow.crossed(self, units: Int, hop: Hop) -> Flow {
+  :to(cell, share) = hop else return self
+  dropped = nearest_part(units, share)
+  Flow { ..self, moving: plus(@moving, cell, units - dropped), rain: plus(@rain, cell, dropped) }
+}
+
+// Some of a cell's water falls and some stays aloft. All the rest crosses one of its two hops.
+pub spec fn Flow.visited(self, cell: Int, routes: [Route]) -> Flow {
+  if not (0 <= cell < min(@moving.size, routes.size)) { return self }
+
+  (arrived, route) = (@moving[cell], routes[cell])
+  rained = min(max(nearest_part(arrived, route.rained), 1), arrived)
+  stayed = nearest_part(arrived - rained, route.aloft)
+  leaving = arrived - rained - stayed
+  zonal = nearest_part(leaving, route.zonal)
+  emptied = Flow {
+    moving: plus(@moving, cell, -arrived),
+    rain: plus(@rain, cell, rained),
+    aloft: plus(@aloft, cell, stayed),
+  }
+
+  emptied.crossed(zonal, route.east_west).crossed(leaving - zonal, route.north_south)
+}
+
+// Each of these cells is visited once, in order.
+pub spec fn Flow.swept(self, cells: [u32], routes: [Route]) -> Flow {
+  last = cells.last() else return self
+  @swept(cells[..cells.size - 1], routes).visited(last, routes)
+}
+
+// The cells are swept for as long as that leaves less water on the move.
+pub spec fn Flow.drained(self, cells: [u32], routes: [Route]) -> Flow {
+  decreases @moving.sum()
+
+  next = @swept(cells, routes)
+  if 0 <= next.moving.sum() < @moving.sum() { next.drained(cells, routes) } else { self }
+}
+
+// The schedule's first `count` groups are drained, in order.
+pub spec fn Flow.carried(self, schedule: Schedule, count: Int, routes: [Route]) -> Flow {
+  if count <= 0 { return self }
+  @carried(schedule, count - 1, routes).drained(schedule.group(count - 1), routes)
+}
+
+spec fn plus(amounts: [Int], cell: Int, units: Int) -> [Int] {
+  if 0 <= cell < amounts.size { amounts.with_item_at(cell, amounts[cell] + units) } else { amounts }
+}
+
+pub proof fn dry_cell_is_skipped(flow: Flow, cell: Int, routes: [Route]) {
+  require flow.moving.get(cell) is none | some(0)
+  claim flow.visited(cell, routes) == flow
+}
+
+pub proof fn dry_cells_are_skipped(flow: Flow, cells: [u32], routes: [Route]) {
+  require every cell in cells { flow.moving.get(cell) is none | some(0) }
+  claim flow.swept(cells, routes) == flow
+
+  if cells.last() is some(last) {
+    dry_cells_are_skipped(flow, cells[..cells.size - 1], routes)
+    dry_cell_is_skipped(flow, last, routes)
+  }
+}
