@@ -35,6 +35,18 @@ fn row_warmths(latitudes: [Latitude], season: Season, physics: Physics) -> List<
 
 // Returns the route of each cell.
 pub fn plan<Sea: Owned>(world: World<Sea>, season: Season, physics: Physics) -> List<Route> {
+  claim result.size == world.surface.cells.size
+
+  // Each hop leads to the cell that the wind blows toward.
+  claim every cell, route in result {
+    place = world.surface.place(cell)
+    wind = season.winds.at(place)
+    next_column = if wind.east < 0.0 { place.column - 1 } else { place.column + 1 }
+    next_row = if wind.north < 0.0 { place.row + 1 } else { place.row - 1 }
+    leads_to(route.east_west, world, next_column, place.row)
+      and leads_to(route.north_south, world, place.column, next_row)
+  }
+
   sea_level = row_warmths(world.latitudes, season, physics)
   crossings_per_speed = km_a_day_per_speed / world.cell_km
 
@@ -61,6 +73,23 @@ pub fn plan<Sea: Owned>(world: World<Sea>, season: Season, physics: Physics) -> 
       north_south: hop(world.surface, sea_level, physics, place, north_south),
     }
   })
+}
+
+spec fn leads_to<Sea: Owned>(step: Hop, world: World<Sea>, column: Int, row: Int) -> Bool {
+  (columns, rows) = (world.surface.columns, world.surface.rows)
+  wrapped = if world.wraps and column == columns {
+    0
+  } else if world.wraps and column == -1 {
+    columns - 1
+  } else {
+    column
+  }
+
+  if 0 <= wrapped < columns and 0 <= row < rows {
+    step is :to(cell, _) and cell == row * columns + wrapped
+  } else {
+    step is :off_map
+  }
 }
 
 fn hop<Sea: Owned>(

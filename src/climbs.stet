@@ -1,0 +1,39 @@
+// Proves the rule about rising air of the water itself, on the routes that a season really has.
+
+import ./flow { Flow }
+import ./physics { Physics, warmth_at }
+import ./routes { plan }
+import ./share { Units, nearest_part }
+import ./world { Season, World }
+
+// Whatever water leaves a cell for a higher one, the rain on that higher cell grows by at least
+// what the same air would drop if the two were level. The rest travels on from there.
+pub proof fn rising_air_rains_on_the_slope(
+  world: World<Int>,
+  season: Season,
+  physics: Physics,
+  flow: Flow,
+  cell: Size,
+  is_zonal: Bool,
+  units: Units,
+) {
+  spec surface = world.surface
+
+  require cell < surface.cells.size, world.latitudes.size == surface.rows
+  require flow.rain.size == surface.cells.size, flow.moving.size == surface.cells.size
+
+  claim if plan(world, season, physics) returns routes {
+    hop = if is_zonal { routes[cell].east_west } else { routes[cell].north_south }
+    level = surface.cells[cell].height()
+    if hop is :to(next, _) and surface.cells[next].height() >= level {
+      here = physics.sea_level_warmth(world.latitudes[surface.place(cell).row], season.sun_latitude)
+      there =
+        physics.sea_level_warmth(world.latitudes[surface.place(next).row], season.sun_latitude)
+      if_level = physics.share_dropped(warmth_at(level, here), warmth_at(level, there))
+      after = flow.crossed(units, hop)
+      dropped = after.rain[next] - flow.rain[next]
+      dropped >= nearest_part(units, if_level)
+        and after.moving[next] == flow.moving[next] + units - dropped
+    }
+  }
+}
