@@ -8,11 +8,11 @@ import ./src/grid
 import ./src/physics { Warmth, per_degree }
 import ./src/rainfall { Rainfall, added }
 import ./src/routes
-import ./src/seas { are_the_seas, find_seas }
+import ./src/seas { are_the_seas, cells_of, find_seas }
 import ./src/share
 import ./src/transport { dry }
 import ./src/world { check_fit }
-import ./src/year { Weather, Year }
+import ./src/year { Year, weathers_of }
 
 pub type Grid<T: Owned> = grid.Grid<T>
 pub type Place = grid.Place
@@ -69,11 +69,25 @@ pub fn Climate.new<Sea: Owned + Key + Copy>(
 ) -> Climate<Sea> fails Mismatch | TooMuchWater {
   claim if succeeds { covers_match(result.sites, world.surface) }
   claim if succeeds { are_the_seas(result.seas, world.surface.cells) }
+  claim if succeeds {
+    result.year.has_shape(seasons.size, world.surface.cells.size, result.seas.size)
+  }
+
+  // The rain that's on record under a name is just what evaporated from the cells of that name.
+  claim if succeeds {
+    every number, name in result.seas {
+      result.year.credits(
+        number,
+        cells_of(name, world.surface.cells),
+        weathers_of(world, seasons, physics),
+      )
+    }
+  }
 
   check_fit(world, seasons)
 
   cells_by_sea = find_seas(world.surface)
-  weathers = seasons.map(season => Weather.of(world, season, physics))
+  weathers = weathers_of(world, seasons, physics)
   Climate {
     sites: survey(world, seasons, physics),
     seas: cells_by_sea.keys(),

@@ -58,7 +58,7 @@ pub spec fn Flow.carried(self, schedule: Schedule, count: Int, routes: [Route]) 
   @carried(schedule, count - 1, routes).drained(schedule.group(count - 1), routes)
 }
 
-spec fn plus(amounts: [Int], cell: Int, units: Int) -> [Int] {
+pub spec fn plus(amounts: [Int], cell: Int, units: Int) -> [Int] {
   if 0 <= cell < amounts.size { amounts.with_item_at(cell, amounts[cell] + units) } else { amounts }
 }
 

@@ -14,6 +14,19 @@ pub spec fn Rainfall.sent(self, sea: Int, cell: Size) -> Int {
   if 0 <= sea < @by_sea.size { @by_sea[sea].at(cell) } else { 0 }
 }
 
+pub spec fn Rainfall.has_record(self, sea: Int, rain: [Int]) -> Bool {
+  rain.size == @by_cell.size and every cell in 0..@by_cell.size { @sent(sea, cell) == rain[cell] }
+}
+
+// It has one more sea, and the other seas' records are as they were.
+pub spec fn Rainfall.extends(self, earlier: Rainfall) -> Bool {
+  @sea_count() == earlier.sea_count() + 1
+    and @by_cell.size == earlier.by_cell.size
+    and every sea in 0..earlier.sea_count() {
+      every cell in 0..@by_cell.size { @sent(sea, cell) == earlier.sent(sea, cell) }
+    }
+}
+
 pub fn Rainfall.new(cell_count: Size) -> Rainfall {
   claim result.by_cell.size == cell_count and result.by_cell.sum() == 0
   claim result.sea_count() == 0
@@ -24,15 +37,7 @@ pub fn Rainfall.new(cell_count: Size) -> Rainfall {
 pub fn Rainfall.add_sea(edit self, rain: [Units]) {
   require rain.size == @by_cell.size
   claim @by_cell.sum() == (old @by_cell).sum() + rain.sum()
-
-  // The rain goes on record under the next number, and the other seas' records stay as they are.
-  spec newest = (old self).sea_count()
-
-  claim @sea_count() == newest + 1 and @by_cell.size == rain.size
-  claim every cell in 0..rain.size { @sent(newest, cell) == rain[cell] }
-  claim every sea in 0..newest {
-    every cell in 0..rain.size { @sent(sea, cell) == (old self).sent(sea, cell) }
-  }
+  claim @extends(old self) and @has_record((old self).sea_count(), rain)
 
   @by_cell = added(@by_cell, rain)
   @by_sea.push(Footprint.of(rain))

@@ -1,5 +1,6 @@
 // Follows each sea's water through the seasons, and keeps the books.
 
+import ./flow { Flow, plus }
 import ./physics { Physics }
 import ./rainfall { Rainfall }
 import ./routes { Route }
@@ -21,6 +22,27 @@ pub fn Weather.of<Sea: Owned>(world: World<Sea>, season: Season, physics: Physic
   }
 }
 
+pub fn weathers_of<Sea: Owned>(
+  world: World<Sea>,
+  seasons: [Season],
+  physics: Physics,
+) -> List<Weather> {
+  seasons.map(season => Weather.of(world, season, physics))
+}
+
+// Where the water from these cells of sea is when the first `count` seasons are over. Its `rain` is
+// that of the last of them.
+pub spec fn flow_from(sea: [Int], cell_count: Size, weathers: [Weather], count: Int) -> Flow {
+  weather = weathers.get(count - 1) else return Flow.of(range_list(0, cell_count).map(_ => 0))
+  air = moistened(flow_from(sea, cell_count, weathers, count - 1).aloft, sea, weather.evaporation)
+  Flow.of(air).carried(weather.schedule, weather.schedule.group_ends.size, weather.routes)
+}
+
+pub spec fn moistened(air: [Int], sea: [Int], evaporation: [Units]) -> [Int] {
+  cell = sea.last() else return air
+  plus(moistened(air, sea[..sea.size - 1], evaporation), cell, evaporation.get(cell) else 0)
+}
+
 // Where a year's water went. `aloft` is what's still in the air when the last season ends.
 pub data Budget { evaporated: Units, rained: Units, aloft: Units, blown_off: Units }
 
@@ -35,22 +57,73 @@ pub type Year { pub readonly seasons: List<Rainfall>, pub readonly budget: Budge
   claim @budget.evaporated == @budget.rained + @budget.aloft + @budget.blown_off
   claim @budget.rained == @seasons.sum(season => season.by_cell.sum())
 
+// There's a record for each season and each cell, of so many seas.
+pub spec fn Year.has_shape(self, seasons: Int, cell_count: Int, seas: Int) -> Bool {
+  @seasons.size == seasons and every rainfall in @seasons {
+    rainfall.by_cell.size == cell_count and rainfall.sea_count() == seas
+  }
+}
+
+// The rain that's on record for the sea of this number is just what evaporated from these cells.
+pub spec fn Year.credits(self, number: Int, sea: [Int], weathers: [Weather]) -> Bool {
+  every season, rainfall in @seasons {
+    rainfall.has_record(number, flow_from(sea, rainfall.by_cell.size, weathers, season + 1).rain)
+  }
+}
+
 // Each sea is given as a list of its cells.
 pub fn Year.new(cell_count: Size, weathers: [Weather], seas: [List<Size>]) -> Year
     fails TooMuchWater {
+  claim if succeeds { result.has_shape(weathers.size, cell_count, seas.size) }
+  claim if succeeds {
+    every number, sea in seas { result.credits(number, sea, weathers) }
+  }
+
   var year = Year {
     seasons: weathers.map(_ => Rainfall.new(cell_count)),
     budget: Budget { evaporated: 0, rained: 0, aloft: 0, blown_off: 0 },
   }
 
-  for sea in seas { year.follow_sea(cell_count, weathers, sea) }
+  for number, sea in seas {
+    invariant year.has_shape(weathers.size, cell_count, number)
+    invariant every done in 0..number { year.credits(done, seas[done], weathers) }
+
+    year.follow_sea(cell_count, weathers, number, sea)
+  }
+
   year
 }
 
-fn Year.follow_sea(edit self, cell_count: Size, weathers: [Weather], sea: [Size]) {
+fn Year.follow_sea(
+  edit self,
+  cell_count: Size,
+  weathers: [Weather],
+  sea_number: Size,
+  sea: [Size],
+) {
+  proved require @has_shape(weathers.size, cell_count, sea_number)
+  claim if succeeds {
+    @has_shape(weathers.size, cell_count, sea_number + 1) and @credits(sea_number, sea, weathers)
+  }
+
+  claim if succeeds {
+    every season, rainfall in @seasons { rainfall.extends((old @seasons)[season]) }
+  }
+
   // What's aloft at the end of one season travels on in the next.
   var air = dry(cell_count)
   for number, weather in weathers {
+    invariant air == flow_from(sea, cell_count, weathers, number).aloft
+    invariant @seasons.size == weathers.size
+    invariant every season, rainfall in @seasons {
+      if season < number {
+        rainfall.extends((old @seasons)[season])
+          and rainfall.has_record(sea_number, flow_from(sea, cell_count, weathers, season + 1).rain)
+      } else {
+        identical(rainfall, (old @seasons)[season])
+      }
+    }
+
     picked_up = evaporated_by(sea, weather)
     @budget.evaporated = @budget.evaporated.checked_add(picked_up) else fail TooMuchWater {}
     @budget.aloft -= air.sum()
@@ -80,6 +153,11 @@ fn evaporated_by(sea: [Size], weather: Weather) -> Units {
 
 fn pick_up(edit air: [Units], sea: [Size], weather: Weather) {
   claim air.sum() == (old air).sum() + sea.sum(cell => weather.evaporation.get(cell) else 0)
+  claim air == moistened(old air, sea, weather.evaporation)
 
-  for cell in sea { air[cell] += weather.evaporation[cell] }
+  for at, cell in sea {
+    invariant air == moistened(old air, sea[..at], weather.evaporation)
+
+    air[cell] += weather.evaporation[cell]
+  }
 }
