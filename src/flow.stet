@@ -12,6 +12,10 @@ pub spec fn Flow.of(water: [Int]) -> Flow {
   Flow { moving: water, rain: water.map(_ => 0), aloft: water.map(_ => 0) }
 }
 
+pub spec fn Flow.has_size(self, cell_count: Int) -> Bool {
+  @moving.size == cell_count and @rain.size == cell_count and @aloft.size == cell_count
+}
+
 // Air crosses a hop with these units. It drops the hop's share of them on the cell that it enters,
 // and carries the rest on from there.
 pub spec fn Flow.crossed(self, units: Int, hop: Hop) -> Flow {
@@ -21,21 +25,31 @@ pub spec fn Flow.crossed(self, units: Int, hop: Hop) -> Flow {
 }
 
 // Some of a cell's water falls and some stays aloft. All the rest crosses one of its two hops.
-pub spec fn Flow.visited(self, cell: Int, routes: [Route]) -> Flow {
-  if not (0 <= cell < min(@moving.size, routes.size)) { return self }
+pub spec data Split { rained: Int, stayed: Int, east_west: Int, north_south: Int }
 
-  (arrived, route) = (@moving[cell], routes[cell])
+pub spec fn Split.of(arrived: Int, route: Route) -> Split {
   rained = min(max(nearest_part(arrived, route.rained), 1), arrived)
   stayed = nearest_part(arrived - rained, route.aloft)
   leaving = arrived - rained - stayed
-  zonal = nearest_part(leaving, route.zonal)
-  emptied = Flow {
-    moving: plus(@moving, cell, -arrived),
-    rain: plus(@rain, cell, rained),
-    aloft: plus(@aloft, cell, stayed),
-  }
+  east_west = nearest_part(leaving, route.zonal)
+  Split { rained, stayed, east_west, north_south: leaving - east_west }
+}
 
-  emptied.crossed(zonal, route.east_west).crossed(leaving - zonal, route.north_south)
+pub spec fn Flow.visited(self, cell: Int, routes: [Route]) -> Flow {
+  if not (0 <= cell < min(@moving.size, routes.size)) { return self }
+
+  split = Split.of(@moving[cell], routes[cell])
+  @emptied(cell, split)
+    .crossed(split.east_west, routes[cell].east_west)
+    .crossed(split.north_south, routes[cell].north_south)
+}
+
+pub spec fn Flow.emptied(self, cell: Int, split: Split) -> Flow {
+  Flow {
+    moving: plus(@moving, cell, -(@moving.get(cell) else 0)),
+    rain: plus(@rain, cell, split.rained),
+    aloft: plus(@aloft, cell, split.stayed),
+  }
 }
 
 // Each of these cells is visited once, in order.

@@ -1,0 +1,165 @@
+// Compares the water on two maps whose routes differ only in that some hops drop more. If the steep
+// map starts with no more water anywhere, it never has more, however the units are rounded.
+
+import ./flow { Flow, Split, dry_cell_is_skipped }
+import ./routes { Hop, Route }
+import ./schedule { Schedule }
+import ./share { Share, nearest_part }
+
+// `is_spared` marks the cells onto which each hop drops the same share on both maps.
+pub spec data TwoMaps { steep: [Route], gentle: [Route], is_spared: [Bool] }
+
+pub spec fn TwoMaps.differ_only_in_drops(self) -> Bool {
+  @steep.size == @is_spared.size
+    and @gentle.size == @is_spared.size
+    and every cell in 0..@is_spared.size { is_steeper(@steep[cell], @gentle[cell], @is_spared) }
+}
+
+pub spec fn is_steeper(steep: Route, gentle: Route, is_spared: [Bool]) -> Bool {
+  steep.rained == gentle.rained
+    and steep.aloft == gentle.aloft
+    and steep.zonal == gentle.zonal
+    and drops_no_less(steep.east_west, gentle.east_west, is_spared)
+    and drops_no_less(steep.north_south, gentle.north_south, is_spared)
+}
+
+pub spec fn drops_no_less(steep: Hop, gentle: Hop, is_spared: [Bool]) -> Bool {
+  :to(cell, usual) = gentle else return steep is :off_map
+  steep is :to(same_cell, dropped)
+    and same_cell == cell
+    and cell < is_spared.size
+    and if is_spared[cell] { dropped == usual } else { dropped >= usual }
+}
+
+// No cell has more water on the move or aloft, and no spared cell has had more rain.
+pub spec fn is_no_wetter(dry: Flow, wet: Flow, is_spared: [Bool]) -> Bool {
+  dry.has_size(is_spared.size)
+    and wet.has_size(is_spared.size)
+    and every cell in 0..is_spared.size {
+      0 <= dry.moving[cell] <= wet.moving[cell]
+        and 0 <= dry.aloft[cell] <= wet.aloft[cell]
+        and if is_spared[cell] { dry.rain[cell] <= wet.rain[cell] }
+    }
+}
+
+pub proof fn carrying_keeps_order(
+  dry: Flow,
+  wet: Flow,
+  order: Schedule,
+  count: Int,
+  maps: TwoMaps,
+) {
+  require is_no_wetter(dry, wet, maps.is_spared), maps.differ_only_in_drops()
+  claim is_no_wetter(
+    dry.carried(order, count, maps.steep),
+    wet.carried(order, count, maps.gentle),
+    maps.is_spared,
+  )
+
+  if count > 0 {
+    dry_before = dry.carried(order, count - 1, maps.steep)
+    wet_before = wet.carried(order, count - 1, maps.gentle)
+    carrying_keeps_order(dry, wet, order, count - 1, maps)
+    draining_keeps_order(dry_before, wet_before, order.group(count - 1), maps)
+  }
+}
+
+// A loop may run dry sooner on the steep map, but further sweeps would change nothing there.
+proof fn draining_keeps_order(dry: Flow, wet: Flow, cells: [u32], maps: TwoMaps) {
+  require is_no_wetter(dry, wet, maps.is_spared), maps.differ_only_in_drops()
+  claim is_no_wetter(
+    dry.drained(cells, maps.steep),
+    wet.drained(cells, maps.gentle),
+    maps.is_spared,
+  )
+  decreases dry.moving.sum() + wet.moving.sum()
+
+  (next_dry, next_wet) = (dry.swept(cells, maps.steep), wet.swept(cells, maps.gentle))
+  sweep_keeps_order(dry, wet, cells, maps)
+  sweep_takes_water_or_does_nothing(dry, cells, maps.steep)
+  sweep_takes_water_or_does_nothing(wet, cells, maps.gentle)
+  if next_dry != dry or next_wet != wet { draining_keeps_order(next_dry, next_wet, cells, maps) }
+}
+
+proof fn sweep_keeps_order(dry: Flow, wet: Flow, cells: [u32], maps: TwoMaps) {
+  require is_no_wetter(dry, wet, maps.is_spared), maps.differ_only_in_drops()
+  claim is_no_wetter(dry.swept(cells, maps.steep), wet.swept(cells, maps.gentle), maps.is_spared)
+
+  if cells.last() is some(last) {
+    earlier = cells[..cells.size - 1]
+    sweep_keeps_order(dry, wet, earlier, maps)
+    visit_keeps_order(dry.swept(earlier, maps.steep), wet.swept(earlier, maps.gentle), last, maps)
+  }
+}
+
+proof fn visit_keeps_order(dry: Flow, wet: Flow, cell: Int, maps: TwoMaps) {
+  require is_no_wetter(dry, wet, maps.is_spared), maps.differ_only_in_drops()
+  claim is_no_wetter(dry.visited(cell, maps.steep), wet.visited(cell, maps.gentle), maps.is_spared)
+
+  if 0 <= cell < maps.is_spared.size {
+    (steep, gentle) = (maps.steep[cell], maps.gentle[cell])
+    (less, more) = (Split.of(dry.moving[cell], steep), Split.of(wet.moving[cell], gentle))
+    splitting_keeps_order(dry.moving[cell], wet.moving[cell], gentle)
+    drops_keep_order(less.east_west, more.east_west, steep.east_west, gentle.east_west)
+    drops_keep_order(less.north_south, more.north_south, steep.north_south, gentle.north_south)
+  }
+}
+
+proof fn splitting_keeps_order(less: Int, more: Int, route: Route) {
+  require 0 <= less <= more
+
+  spec (a, b) = (Split.of(less, route), Split.of(more, route))
+
+  claim 0 <= a.rained <= b.rained and 0 <= a.stayed <= b.stayed
+  claim 0 <= a.east_west <= b.east_west and 0 <= a.north_south <= b.north_south
+
+  parts_keep_order(less, more, route.rained, route.rained)
+  parts_keep_order(less - a.rained, more - b.rained, route.aloft, route.aloft)
+  parts_keep_order(less - a.rained - a.stayed, more - b.rained - b.stayed, route.zonal, route.zonal)
+}
+
+proof fn drops_keep_order(less: Int, more: Int, steep: Hop, gentle: Hop) {
+  require 0 <= less <= more
+  claim if steep is :to(_, large) and gentle is :to(_, small) and large >= small {
+    nearest_part(less, small) <= nearest_part(more, large)
+      and 0 <= less - nearest_part(less, large) <= more - nearest_part(more, small)
+  }
+
+  if steep is :to(_, large) and gentle is :to(_, small) and large >= small {
+    parts_keep_order(less, more, large, small)
+  }
+}
+
+proof fn parts_keep_order(less: Int, more: Int, large: Share, small: Share) {
+  require 0 <= less <= more, large >= small
+
+  claim 0 <= nearest_part(less, small) <= nearest_part(more, large)
+  claim 0 <= less - nearest_part(less, large) <= more - nearest_part(more, small)
+}
+
+spec fn has_no_debt(flow: Flow) -> Bool {
+  every units in flow.moving { units >= 0 }
+}
+
+proof fn sweep_takes_water_or_does_nothing(flow: Flow, cells: [u32], routes: [Route]) {
+  require has_no_debt(flow)
+
+  spec next = flow.swept(cells, routes)
+
+  claim has_no_debt(next) and (next == flow or 0 <= next.moving.sum() < flow.moving.sum())
+
+  if cells.last() is some(last) {
+    sweep_takes_water_or_does_nothing(flow, cells[..cells.size - 1], routes)
+    visit_takes_water_or_does_nothing(flow.swept(cells[..cells.size - 1], routes), last, routes)
+  }
+}
+
+proof fn visit_takes_water_or_does_nothing(flow: Flow, cell: Int, routes: [Route]) {
+  require has_no_debt(flow)
+
+  spec next = flow.visited(cell, routes)
+
+  claim has_no_debt(next) and (next == flow or 0 <= next.moving.sum() < flow.moving.sum())
+
+  if flow.moving.get(cell) is none | some(0) { dry_cell_is_skipped(flow, cell, routes) }
+}
