@@ -29,7 +29,11 @@ pub fn warmths<Sea: Owned>(world: World<Sea>, season: Season, physics: Physics) 
   })
 }
 
-fn row_warmths(latitudes: [Latitude], season: Season, physics: Physics) -> List<SeaLevelWarmth> {
+pub fn row_warmths(
+  latitudes: [Latitude],
+  season: Season,
+  physics: Physics,
+) -> List<SeaLevelWarmth> {
   latitudes.map(latitude => physics.sea_level_warmth(latitude, season.sun_latitude))
 }
 
@@ -124,7 +128,7 @@ fn hop<Sea: Owned>(
 
 // Whether `before` can be a cell of a plain at this level, and `after` the same cell once hills are
 // raised. A plain's water is no higher than its land, and stays as it is.
-spec fn is_raised_plain(before: Surface<Int>, after: Surface<Int>, level: Height) -> Bool {
+pub spec fn is_raised_plain(before: Surface<Int>, after: Surface<Int>, level: Height) -> Bool {
   match before {
     :land(height) => height == level and after is :land(raised) and raised >= level
     :sea(_) | :lake(_, _) => before.height() <= level and after == before

@@ -3,6 +3,7 @@
 //
 // The order mustn't depend on heights or on amounts of water. Rounding keeps amounts in order at
 // each visit, so it's having the same visits that stops hills from adding a unit to a plain's rain.
+// That's why `in_order` is only given each cell's exits, and not what the air drops on the way.
 
 import graph { Graph }
 import ./grid { Grid }
@@ -21,9 +22,30 @@ pub spec fn Schedule.group(self, number: Int) -> [u32] {
 }
 
 pub fn Schedule.of<T: Owned>(map: Grid<T>, winds: Winds, routes: [Route]) -> Schedule {
-  downwind = Graph.of(routes, (edit edges, route) => {
-    if route.zonal > 0 and route.east_west is :to(cell, _) { edges.add(cell) }
-    if route.zonal < whole and route.north_south is :to(cell, _) { edges.add(cell) }
+  exits = Grid.from_cells(map.columns, map.rows, routes.map(route => Exits.of(route)))
+    else panic("each cell has a route")
+
+  in_order(exits, winds)
+}
+
+// The cells that water goes to from one cell.
+data Exits { east_west: u32?, north_south: u32? }
+
+fn Exits.of(route: Route) -> Exits {
+  Exits {
+    east_west: if route.zonal > 0 and route.east_west is :to(cell, _) { cell } else { none },
+    north_south: if route.zonal < whole and route.north_south is :to(cell, _) {
+      cell
+    } else {
+      none
+    },
+  }
+}
+
+fn in_order(map: Grid<Exits>, winds: Winds) -> Schedule {
+  downwind = Graph.of(map.cells, (edit edges, exits) => {
+    if exits.east_west is some(cell) { edges.add(cell) }
+    if exits.north_south is some(cell) { edges.add(cell) }
   })
 
   groups = downwind.strongly_connected_components()
@@ -40,7 +62,7 @@ pub fn Schedule.of<T: Owned>(map: Grid<T>, winds: Winds, routes: [Route]) -> Sch
 
 // Within a group, cells that blow toward the same corner of the map come together, and are swept
 // toward that corner. One pass then carries water at least until the wind turns.
-fn sweep_position<T: Owned>(map: Grid<T>, winds: Winds, cell: Size) -> Int {
+fn sweep_position(map: Grid<Exits>, winds: Winds, cell: Size) -> Int {
   place = map.place(cell)
   wind = winds.at(place)
   corner = 2 * Int(wind.north > 0.0) + Int(wind.east < 0.0)
