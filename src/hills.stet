@@ -1,11 +1,14 @@
 // Proves that raising hills on a level plain never makes the rest of it wetter.
 
-import ./drier { TwoMaps, is_steeper }
+import ./drier { TwoMaps, carrying_keeps_order, is_no_wetter, is_steeper }
+import ./flow { Flow }
 import ./physics { Physics }
 import ./routes { hills_only_take_water, is_raised_plain, plan, row_warmths }
 import ./schedule { Schedule }
 import ./grid { Grid }
 import ./world { Height, Season, Surface, Winds, World }
+import ./year { Weather, flow_from, moistened, weathers_of }
+import ./share { Units }
 
 // The two worlds are the same but for some land that's higher in `hilly`. In `plain`, all the land
 // is at `level`, and no water is above that.
@@ -25,7 +28,7 @@ pub spec fn left_alone(plain: World<Int>, hilly: World<Int>) -> [Bool] {
     .map(cell => hilly.surface.cells.get(cell) == plain.surface.cells.get(cell))
 }
 
-pub proof fn hills_only_steepen_routes(
+proof fn hills_only_steepen_routes(
   plain: World<Int>,
   hilly: World<Int>,
   level: Height,
@@ -70,7 +73,7 @@ pub proof fn hills_only_steepen_routes(
   }
 }
 
-pub proof fn drops_leave_the_schedule_alone(
+proof fn drops_leave_the_schedule_alone(
   plain: Grid<Surface<Int>>,
   hilly: Grid<Surface<Int>>,
   winds: Winds,
@@ -84,5 +87,119 @@ pub proof fn drops_leave_the_schedule_alone(
   claim if Schedule.of(plain, winds, gentle) returns usual
       and Schedule.of(hilly, winds, steep) returns other {
     other == usual
+  }
+}
+
+// In each season, the two maps differ only in what their hops drop, and in the warmth of the hills.
+pub spec fn differ_only_in_drops(steep: [Weather], gentle: [Weather], is_spared: [Bool]) -> Bool {
+  steep.size == gentle.size and every season in 0..gentle.size {
+    is_steeper_weather(steep[season], gentle[season], is_spared)
+  }
+}
+
+spec fn is_steeper_weather(steep: Weather, gentle: Weather, is_spared: [Bool]) -> Bool {
+  TwoMaps { steep: steep.routes, gentle: gentle.routes, is_spared }.differ_only_in_drops()
+    and steep.schedule == gentle.schedule
+    and every cell, spared in is_spared {
+      if spared { steep.evaporation.get(cell) == gentle.evaporation.get(cell) }
+    }
+}
+
+proof fn hills_only_steepen_a_season(
+  plain: World<Int>,
+  hilly: World<Int>,
+  level: Height,
+  season: Season,
+  physics: Physics,
+) {
+  require is_plain_with_hills(plain, hilly, level), plain.latitudes.size == plain.surface.rows
+  claim if Weather.of(plain, season, physics) returns gentle
+      and Weather.of(hilly, season, physics) returns steep {
+    is_steeper_weather(steep, gentle, left_alone(plain, hilly))
+  }
+
+  if Weather.of(plain, season, physics) returns gentle
+      and Weather.of(hilly, season, physics) returns steep {
+    hills_only_steepen_routes(plain, hilly, level, season, physics)
+    drops_leave_the_schedule_alone(
+      plain.surface,
+      hilly.surface,
+      season.winds,
+      steep.routes,
+      gentle.routes,
+      left_alone(plain, hilly),
+    )
+  }
+}
+
+pub proof fn hills_only_steepen_the_year(
+  plain: World<Int>,
+  hilly: World<Int>,
+  level: Height,
+  seasons: [Season],
+  physics: Physics,
+) {
+  require is_plain_with_hills(plain, hilly, level), plain.latitudes.size == plain.surface.rows
+  claim if weathers_of(plain, seasons, physics) returns gentle
+      and weathers_of(hilly, seasons, physics) returns steep {
+    differ_only_in_drops(steep, gentle, left_alone(plain, hilly))
+  }
+
+  if weathers_of(plain, seasons, physics) returns gentle
+      and weathers_of(hilly, seasons, physics) returns steep {
+    prove every number, season in seasons {
+      is_steeper_weather(steep[number], gentle[number], left_alone(plain, hilly))
+    } by {
+      hills_only_steepen_a_season(plain, hilly, level, season, physics)
+    }
+  }
+}
+
+// Each sea's water is followed through the first `count` seasons.
+pub proof fn seasons_keep_order(
+  sea: [Int],
+  cell_count: Size,
+  steep: [Weather],
+  gentle: [Weather],
+  count: Int,
+  is_spared: [Bool],
+) {
+  require differ_only_in_drops(steep, gentle, is_spared), is_spared.size == cell_count
+  require every cell in sea { is_spared.get(cell) == true }
+  claim is_no_wetter(
+    flow_from(sea, cell_count, steep, count),
+    flow_from(sea, cell_count, gentle, count),
+    is_spared,
+  )
+
+  if 0 < count <= gentle.size {
+    seasons_keep_order(sea, cell_count, steep, gentle, count - 1, is_spared)
+    (less, more) = (
+      flow_from(sea, cell_count, steep, count - 1).aloft,
+      flow_from(sea, cell_count, gentle, count - 1).aloft,
+    )
+    (hilly, plain) = (steep[count - 1], gentle[count - 1])
+    moistening_keeps_order(less, more, sea, hilly.evaporation, plain.evaporation)
+    carrying_keeps_order(
+      Flow.of(moistened(less, sea, hilly.evaporation)),
+      Flow.of(moistened(more, sea, plain.evaporation)),
+      plain.schedule,
+      plain.schedule.group_ends.size,
+      TwoMaps { steep: hilly.routes, gentle: plain.routes, is_spared },
+    )
+  }
+}
+
+spec fn is_no_more(less: [Int], more: [Int]) -> Bool {
+  less.size == more.size and every cell in 0..less.size { 0 <= less[cell] <= more[cell] }
+}
+
+proof fn moistening_keeps_order(less: [Int], more: [Int], sea: [Int], a: [Units], b: [Units]) {
+  require is_no_more(less, more), every cell in sea { a.get(cell) == b.get(cell) }
+  claim moistened(less, sea, a).size == less.size
+    and is_no_more(moistened(less, sea, a), moistened(more, sea, b))
+
+  if sea.size > 0 {
+    moistening_keeps_order(less, more, sea[..sea.size - 1], a, b)
   }
 }
