@@ -3,8 +3,11 @@
 
 pub module
 
+part proofs/plains
+
 import ./src/biomes { is_missing, is_tidy, suits }
 import ./src/grid
+import ./src/hills { is_plain_with_hills, left_alone }
 import ./src/physics { Warmth, per_degree }
 import ./src/rainfall { Rainfall, added }
 import ./src/routes
