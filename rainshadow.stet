@@ -14,7 +14,7 @@ import ./src/routes
 import ./src/seas { are_the_seas, cells_of, find_seas }
 import ./src/share
 import ./src/transport { dry }
-import ./src/world { check_fit }
+import ./src/world { check_fit, fit_together }
 import ./src/year { Year, weathers_of }
 
 pub type Grid<T: Owned> = grid.Grid<T>
@@ -70,6 +70,7 @@ pub fn Climate.new<Sea: Owned + Key + Copy>(
   seasons: [Season],
   physics: Physics = Physics {},
 ) -> Climate<Sea> fails Mismatch | TooMuchWater {
+  claim (fails Mismatch) == not fit_together(world, seasons)
   claim if succeeds { covers_match(result.sites, world.surface) }
   claim if succeeds { are_the_seas(result.seas, world.surface.cells) }
   claim if succeeds {
@@ -99,6 +100,10 @@ pub fn Climate.new<Sea: Owned + Key + Copy>(
 }
 
 pub fn Climate.rain(self, place: Place, season: Size? = none) -> Units {
+  spec by_season = @year.seasons.map(rainfall => rainfall.by_cell.get(@sites.index(place)) else 0)
+
+  claim result == if season is some(number) { by_season[number] } else { by_season.sum() }
+
   cell = @sites.index(place)
   @rainfalls(season).sum(rainfall => rainfall.by_cell[cell])
 }

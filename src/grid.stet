@@ -43,6 +43,7 @@ pub fn Grid.has(self, place: Place) -> Bool {
 
 pub fn Grid.at(self, place: Place) -> read T {
   require @has(place)
+  claim identical(result, @cells[place.row * @columns + place.column])
 
   @cells[@index(place)]
 }

@@ -21,6 +21,8 @@ pub type Days = Int where 1 <= it <= 1_000_000
 pub type Surface<Sea: Owned> = land(Height) | sea(Sea) | lake(Sea, Height)
 
 pub fn Surface.height(self) -> Height {
+  claim if self is :land(meters) | :lake(_, meters) { result == meters } else { result == 0 }
+
   match self {
     :land(height) | :lake(_, height) => height
     :sea(_) => 0
@@ -78,7 +80,17 @@ pub Mismatch is Shown {
   }
 }
 
+pub spec fn fit_together<Sea: Owned>(world: World<Sea>, seasons: [Season]) -> Bool {
+  seasons.size > 0 and world.latitudes.size == world.surface.rows and every season in seasons {
+    if season.winds is :by_cell(winds) {
+      winds.columns == world.surface.columns and winds.rows == world.surface.rows
+    }
+  }
+}
+
 pub fn check_fit<Sea: Owned>(world: World<Sea>, seasons: [Season]) fails Mismatch {
+  claim succeeds == fit_together(world, seasons)
+
   if seasons.is_empty() { fail :no_seasons }
   if world.latitudes.size != world.surface.rows { fail :latitude_count(world.latitudes.size) }
 
