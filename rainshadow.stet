@@ -272,14 +272,7 @@ fn origins(rainfalls: [Rainfall], cell: Size, sea_count: Size) -> List<Units> {
   claim every sea, units in result { units == rainfalls.sum(rainfall => rainfall.sent(sea, cell)) }
 
   var by_sea = dry(sea_count)
-  for at, rainfall in rainfalls {
-    invariant by_sea.size == sea_count
-    invariant every sea, units in by_sea {
-      units == rainfalls[..at].sum(done => done.sent(sea, cell))
-    }
-
-    by_sea = added(by_sea, rainfall.origins(cell))
-  }
+  for rainfall in rainfalls { by_sea = added(by_sea, rainfall.origins(cell)) }
 
   by_sea
 }

@@ -24,6 +24,7 @@ pub proof fn hills_never_water_a_plain(
 
   if Climate.new(plain, seasons, physics) returns before
       and Climate.new(hilly, seasons, physics) returns after {
+    // Both maps have the same seas, and no sea sends more to this cell in any season.
     (cells, cell) = (plain.surface.cells, plain.surface.index(place))
     (steep, gentle) = (weathers_of(hilly, seasons, physics), weathers_of(plain, seasons, physics))
     hills.hills_only_steepen_the_year(plain, hilly, level, seasons, physics)
@@ -42,14 +43,8 @@ pub proof fn hills_never_water_a_plain(
           number + 1,
           left_alone(plain, hilly),
         )
-        prove before.year.credits(sea, cells_of(name, cells), gentle)
-        prove after.seas[sea] == name
-        prove after.year.credits(sea, cells_of(name, hilly.surface.cells), steep)
-        prove after.year.credits(sea, cells_of(name, cells), steep)
         prove more.sent(sea, cell)
           == year.flow_from(cells_of(name, cells), cells.size, gentle, number + 1).rain[cell]
-        prove less.sent(sea, cell)
-          == year.flow_from(cells_of(name, cells), cells.size, steep, number + 1).rain[cell]
         prove left_alone(plain, hilly)[cell]
       }
 

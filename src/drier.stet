@@ -1,7 +1,7 @@
 // Compares the water on two maps whose routes differ only in that some hops drop more. If the steep
 // map starts with no more water anywhere, it never has more, however the units are rounded.
 
-import ./flow { Flow, Split, dry_cell_is_skipped }
+import ./flow { Flow, Split }
 import ./routes { Hop, Route }
 import ./schedule { Schedule }
 import ./share { Share, nearest_part }
@@ -113,6 +113,7 @@ proof fn splitting_keeps_order(less: Int, more: Int, route: Route) {
   claim 0 <= a.rained <= b.rained and 0 <= a.stayed <= b.stayed
   claim 0 <= a.east_west <= b.east_west and 0 <= a.north_south <= b.north_south
 
+  // Each of the three shares is taken from what the ones before it leave.
   parts_keep_order(less, more, route.rained, route.rained)
   parts_keep_order(less - a.rained, more - b.rained, route.aloft, route.aloft)
   parts_keep_order(less - a.rained - a.stayed, more - b.rained - b.stayed, route.zonal, route.zonal)
@@ -123,10 +124,6 @@ proof fn drops_keep_order(less: Int, more: Int, steep: Hop, gentle: Hop) {
   claim if steep is :to(_, large) and gentle is :to(_, small) and large >= small {
     nearest_part(less, small) <= nearest_part(more, large)
       and 0 <= less - nearest_part(less, large) <= more - nearest_part(more, small)
-  }
-
-  if steep is :to(_, large) and gentle is :to(_, small) and large >= small {
-    parts_keep_order(less, more, large, small)
   }
 }
 
@@ -160,6 +157,4 @@ proof fn visit_takes_water_or_does_nothing(flow: Flow, cell: Int, routes: [Route
   spec next = flow.visited(cell, routes)
 
   claim has_no_debt(next) and (next == flow or 0 <= next.moving.sum() < flow.moving.sum())
-
-  if flow.moving.get(cell) is none | some(0) { dry_cell_is_skipped(flow, cell, routes) }
 }

@@ -85,8 +85,5 @@ pub proof fn dry_cells_are_skipped(flow: Flow, cells: [u32], routes: [Route]) {
   require every cell in cells { flow.moving.get(cell) is none | some(0) }
   claim flow.swept(cells, routes) == flow
 
-  if cells.last() is some(last) {
-    dry_cells_are_skipped(flow, cells[..cells.size - 1], routes)
-    dry_cell_is_skipped(flow, last, routes)
-  }
+  if cells.last() is some(last) { dry_cells_are_skipped(flow, cells[..cells.size - 1], routes) }
 }

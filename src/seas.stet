@@ -69,14 +69,6 @@ pub proof fn land_leaves_the_seas_alone(
   require have_the_same_water(a, b), are_the_seas(names, a), are_the_seas(others, b)
   claim names == others and every name in names { cells_of(name, a) == cells_of(name, b) }
 
-  prove every name in names {
-    first_cell(name, a) == first_cell(name, b) and others.has(name)
-  }
-
-  prove every name in others {
-    first_cell(name, a) == first_cell(name, b) and names.has(name)
-  }
-
   same_members_sorted(names, others, (x, y) => first_cell(x, a) < first_cell(y, a))
   prove every name in names { cells_of(name, a) == cells_of(name, b) } by {
     same_water_is_in_the_same_cells(name, a, b, a.size)

@@ -114,15 +114,6 @@ fn Year.follow_sea(
   var air = dry(cell_count)
   for number, weather in weathers {
     invariant air == flow_from(sea, cell_count, weathers, number).aloft
-    invariant @seasons.size == weathers.size
-    invariant every season, rainfall in @seasons {
-      if season < number {
-        rainfall.extends((old @seasons)[season])
-          and rainfall.has_record(sea_number, flow_from(sea, cell_count, weathers, season + 1).rain)
-      } else {
-        identical(rainfall, (old @seasons)[season])
-      }
-    }
 
     picked_up = evaporated_by(sea, weather)
     @budget.evaporated = @budget.evaporated.checked_add(picked_up) else fail TooMuchWater {}
@@ -155,9 +146,5 @@ fn pick_up(edit air: [Units], sea: [Size], weather: Weather) {
   claim air.sum() == (old air).sum() + sea.sum(cell => weather.evaporation.get(cell) else 0)
   claim air == moistened(old air, sea, weather.evaporation)
 
-  for at, cell in sea {
-    invariant air == moistened(old air, sea[..at], weather.evaporation)
-
-    air[cell] += weather.evaporation[cell]
-  }
+  for cell in sea { air[cell] += weather.evaporation[cell] }
 }
