@@ -13,6 +13,8 @@ import ./world { Season, World }
 pub data Weather { routes: List<Route>, schedule: Schedule, evaporation: List<Units> }
 
 pub fn Weather.of<Sea: Owned>(world: World<Sea>, season: Season, physics: Physics) -> Weather {
+  claim if routes.plan(world, season, physics) returns planned { result.routes == planned }
+
   warmths = routes.warmths(world, season, physics)
   planned = routes.plan(world, season, physics)
   Weather {
@@ -27,6 +29,11 @@ pub fn weathers_of<Sea: Owned>(
   seasons: [Season],
   physics: Physics,
 ) -> List<Weather> {
+  claim result.size == seasons.size
+  claim every number, season in seasons {
+    if Weather.of(world, season, physics) returns weather { result[number] == weather }
+  }
+
   seasons.map(season => Weather.of(world, season, physics))
 }
 
