@@ -1,14 +1,15 @@
-// Proves that raising hills on a level plain never makes the rest of it wetter.
+// Proves that hills on a level plain change only what its hops drop, and so leave no more of any
+// sea's water on the rest of it. proofs/plains.stet adds the seas up.
 
 import ./drier { TwoMaps, carrying_keeps_order, is_no_wetter, is_steeper }
 import ./flow { Flow }
+import ./grid { Grid }
 import ./physics { Physics }
 import ./routes { hills_only_take_water, is_raised_plain, plan, row_warmths }
 import ./schedule { Schedule }
-import ./grid { Grid }
+import ./share { Units }
 import ./world { Height, Season, Surface, Winds, World }
 import ./year { Weather, flow_from, moistened, weathers_of }
-import ./share { Units }
 
 // The two worlds are the same but for some land that's higher in `hilly`. In `plain`, all the land
 // is at `level`, and no water is above that.
