@@ -3,7 +3,7 @@
 import rainshadow { Climate, Extent, Grid, Place, Season, Surface, Wind, World }
 import random
 
-type Scene = steady | many_lakes | globe | gusty | whirlwind
+type Scene = steady | many_lakes | globe | gusty | whirlwind | wavering
 
 data BadSide {}
 
@@ -19,7 +19,7 @@ fn world_for(scene: Scene, side: Extent) -> World<Int> {
   })
 
   latitudes = rainshadow.latitudes_between(50.0, 20.0, side)
-  World { surface, latitudes, cell_km: 3000.0 / F64(side), wraps: scene is :globe }
+  World { surface, latitudes, cell_km: 3000.0 / F64(side), wraps: scene is :globe | :wavering }
 }
 
 fn wind_at(scene: Scene, place: Place, side: Extent, edit rng: random.Rng) -> Wind {
@@ -29,6 +29,7 @@ fn wind_at(scene: Scene, place: Place, side: Extent, edit rng: random.Rng) -> Wi
     :globe => Wind { east: -20.0 * y, north: (12.0 * x).sin() }
     :gusty => Wind { east: 10.0 * rng.float() - 1.0, north: 10.0 * rng.float() - 5.0 }
     :whirlwind => Wind { east: 20.0 * y, north: 20.0 * x }
+    :wavering => Wind { east: 8.0, north: 0.02 * rng.float() - 0.01 }
   }
 }
 
