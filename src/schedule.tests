@@ -1,3 +1,5 @@
+import random
+import ./grid { Place }
 import ./physics { Physics }
 import ./world { Latitude, Season, Wind, World }
 
@@ -46,4 +48,48 @@ test "one pass carries water around the world in a westerly that wavers" {
 
   top_row = List<Size>.filled_by(100, column => column)
   expect schedule_of(winds, wraps: true).reach(top_row) == 100
+}
+
+table Compass | columns: Int | rows: Int {
+  east        | 1            | 0
+  west        | -1           | 0
+  north       | 0            | -1
+  south       | 0            | 1
+}
+
+fn blows(wind: Wind, toward: Compass) -> Bool {
+  wind.east * F64(toward.columns) - wind.north * F64(toward.rows) > 0.0
+}
+
+// Follows the wind at random through cells that all blow partly toward `heading`. The path ends at
+// the map's edge, and doesn't enter a cell whose wind meets it head on.
+fn drift(winds: Grid<Wind>, start: Place, heading: Compass, edit rng: random.Rng) -> List<Size> {
+  var path = List<Size>(), here = start
+  while blows(winds.at(here), heading) {
+    path.push(winds.index(here))
+    step = rng.choice(Compass.all.filter(way => blows(winds.at(here), way))) else break
+    here = Place { column: here.column + step.columns, row: here.row + step.rows }
+    if not (winds.has(here) and blows(winds.at(here), step)) { break }
+  }
+
+  path
+}
+
+test "one pass carries water for as long as it keeps a heading, in any winds" (
+  seed: u64,
+  wraps: Bool,
+) {
+  var rng = random.new(seed)
+  (east, north) = (10.0 * rng.float(), 10.0 * rng.float())
+  winds = Grid<Wind>.filled_by(1 + rng.below(12), 1 + rng.below(12), _ => {
+    Wind { east: east - 10.0 * rng.float(), north: north - 10.0 * rng.float() }
+  })
+
+  schedule = schedule_of(winds, wraps)
+  for cell in 0..winds.cells.size {
+    for heading in Compass.all {
+      path = drift(winds, winds.place(cell), heading, edit rng)
+      expect schedule.reach(path) == path.size
+    }
+  }
 }
