@@ -12,7 +12,8 @@ import ./share { whole }
 import ./world { Winds }
 
 // The cells, in groups from upwind to downwind. A group is one cell, or cells that the wind joins
-// in loops. `group_ends` has the position in `cells` that follows each group.
+// in loops, which are listed once for each Sweep. `group_ends` has the position in `cells` that
+// follows each group.
 pub data Schedule { cells: List<u32>, group_ends: List<u32> }
 
 pub spec fn Schedule.group(self, number: Int) -> [u32] {
@@ -51,22 +52,40 @@ fn in_order(map: Grid<Exits>, winds: Winds) -> Schedule {
   groups = downwind.strongly_connected_components()
   var cells = List<u32>(), group_ends = List<u32>()
   for group in reverse 0..groups.count {
-    start = cells.size
-    cells.extend(groups.members(group))
-    cells[start..].sort_by_int(cell => sweep_position(map, winds, cell))
+    members = groups.members(group)
+    if members.size == 1 {
+      cells.extend(members)
+    } else {
+      for sweep in Sweep.all {
+        start = cells.size
+        cells.extend(members)
+        cells[start..].sort_by_int(cell => sweep.position(map, winds, cell))
+      }
+    }
+
     group_ends.push(u32(cells.size))
   }
 
   Schedule { cells, group_ends }
 }
 
-// Within a group, cells that blow toward the same corner of the map come together, and are swept
-// toward that corner. One pass then carries water at least until the wind turns.
-fn sweep_position(map: Grid<Exits>, winds: Winds, cell: Size) -> Int {
+// A sweep by rows carries water until the wind turns between north and south, however it wavers
+// between east and west. A sweep by columns does the opposite. With only one of them, a wavering
+// wind would need a pass over the whole group for every few cells that its water travels.
+type Sweep = by_rows | by_columns
+
+fn Sweep.position(self, map: Grid<Exits>, winds: Winds, cell: Size) -> Int {
   place = map.place(cell)
   wind = winds.at(place)
-  corner = 2 * Int(wind.north > 0.0) + Int(wind.east < 0.0)
-  row = if wind.north > 0.0 { map.rows - 1 - place.row } else { place.row }
-  column = if wind.east < 0.0 { map.columns - 1 - place.column } else { place.column }
-  (corner * map.rows + row) * map.columns + column
+  row = there_and_back(place.row, map.rows, is_back: wind.north > 0.0)
+  column = there_and_back(place.column, map.columns, is_back: wind.east < 0.0)
+  match self {
+    :by_rows => row * 2 * map.columns + column
+    :by_columns => column * 2 * map.rows + row
+  }
+}
+
+// Returns when a row or a column is reached, on a trip across `count` of them and back.
+fn there_and_back(at: Int, count: Int, is_back: Bool) -> Int {
+  if is_back { 2 * count - 1 - at } else { at }
 }

@@ -28,7 +28,7 @@ test "without a loop, each cell is visited by itself, from upwind" {
 
 test "a loop is one group, which is swept with the wind" {
   expect schedule_in(Wind { east: -5.0, north: 1.0 }, wraps: true)
-    == Schedule { cells: [5, 4, 3, 2, 1, 0], group_ends: [3, 6] }
+    == Schedule { cells: [5, 4, 3, 5, 4, 3, 2, 1, 0, 2, 1, 0], group_ends: [6, 12] }
 }
 
 // Returns how many of a path's cells the water gets through, if each group has just one pass.
