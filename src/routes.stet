@@ -4,7 +4,7 @@
 import ./grid { Grid, Place }
 import ./physics { Physics, SeaLevelWarmth, Warmth, rising_air_never_drops_less, warmth_at }
 import ./share { Share }
-import ./world { Height, Latitude, Season, Surface, Winds, World }
+import ./world { Height, Latitude, Season, Surface, Wind, Winds, World }
 
 const km_a_day_per_speed = 86.4  // 1 m/s
 
@@ -51,6 +51,10 @@ pub fn plan<Sea: Owned>(world: World<Sea>, season: Season, physics: Physics) -> 
       and leads_to(route.north_south, world, place.column, next_row)
   }
 
+  claim every cell, route in result {
+    keeps_to_its_line(season.winds.at(world.surface.place(cell)), route.zonal)
+  }
+
   sea_level = row_warmths(world.latitudes, season, physics)
   crossings_per_speed = km_a_day_per_speed / world.cell_km
 
@@ -72,11 +76,25 @@ pub fn plan<Sea: Owned>(world: World<Sea>, season: Season, physics: Physics) -> 
     Route {
       rained: share.from_fraction(raining / (raining + outlasting + leaving)),
       aloft: share.from_fraction(outlasting / (outlasting + leaving)),
-      zonal: if outflow > 0.0 { share.from_fraction(wind.east.abs() / outflow) } else { 0 },
+      zonal: zonal_share(wind),
       east_west: hop(world.surface, sea_level, physics, place, east_west),
       north_south: hop(world.surface, sea_level, physics, place, north_south),
     }
   })
+}
+
+fn zonal_share(wind: Wind) -> Share {
+  claim keeps_to_its_line(wind, result)
+
+  if wind.east == 0.0 { return 0 }
+  if wind.north == 0.0 { return share.whole }
+  share.from_fraction(wind.east.abs() / (wind.east.abs() + wind.north.abs()))
+}
+
+// A wind along a row or a column sends no water to the side.
+spec fn keeps_to_its_line(wind: Wind, zonal: Share) -> Bool {
+  (if wind.east != 0.0 and wind.north == 0.0 { zonal == share.whole })
+    and if wind.east == 0.0 and wind.north != 0.0 { zonal == 0 }
 }
 
 spec fn leads_to<Sea: Owned>(step: Hop, world: World<Sea>, column: Int, row: Int) -> Bool {

@@ -55,6 +55,11 @@ pub data Wind { east: Speed = 0.0, north: Speed = 0.0 }
 pub type Winds = everywhere(Wind) | by_cell(Grid<Wind>)
 
 pub fn Winds.at(self, place: Place) -> Wind {
+  claim if self is :everywhere(wind) { identical(result, wind) }
+  claim if self is :by_cell(winds) {
+    identical(result, winds.cells[place.row * winds.columns + place.column])
+  }
+
   match self {
     :everywhere(wind) => wind
     :by_cell(winds) => winds.at(place)
