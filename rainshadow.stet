@@ -15,7 +15,7 @@ import ./src/seas { are_the_seas, cells_of, find_seas }
 import ./src/share
 import ./src/transport { dry }
 import ./src/world { check_fit, fit_together }
-import ./src/year { Year, weathers_of }
+import ./src/year { Year, given_up_by, left_aloft_by, weathers_of }
 
 pub type Grid<T: Owned> = grid.Grid<T>
 pub type Place = grid.Place
@@ -85,6 +85,19 @@ pub fn Climate.new<Sea: Owned + Key + Copy>(
         cells_of(name, world.surface.cells),
         weathers_of(world, seasons, physics),
       )
+    }
+  }
+
+  // The budget is of that same water, and a year is only refused if that water can't be counted.
+  claim if fit_together(world, seasons)
+      and find_seas(world.surface) returns found
+      and weathers_of(world, seasons, physics) returns planned {
+    evaporated = found.values().sum(sea => given_up_by(sea, planned))
+    aloft = found.values().sum(sea => left_aloft_by(sea, world.surface.cells.size, planned))
+    if evaporated > Int.max_value() {
+      fails TooMuchWater
+    } else {
+      succeeds and result.budget().evaporated == evaporated and result.budget().aloft == aloft
     }
   }
 

@@ -50,6 +50,16 @@ pub spec fn moistened(air: [Int], sea: [Int], evaporation: [Units]) -> [Int] {
   plus(moistened(air, sea[..sea.size - 1], evaporation), cell, evaporation.get(cell) else 0)
 }
 
+// What these cells of sea give up in the whole year.
+pub spec fn given_up_by(sea: [Int], weathers: [Weather]) -> Int {
+  weathers.sum(weather => sea.sum(cell => weather.evaporation.get(cell) else 0))
+}
+
+// How much of that is still in the air when the year ends.
+pub spec fn left_aloft_by(sea: [Int], cell_count: Size, weathers: [Weather]) -> Int {
+  flow_from(sea, cell_count, weathers, weathers.size).aloft.sum()
+}
+
 // Where a year's water went. `aloft` is what's still in the air when the last season ends.
 pub data Budget { evaporated: Units, rained: Units, aloft: Units, blown_off: Units }
 
@@ -86,6 +96,12 @@ pub fn Year.new(cell_count: Size, weathers: [Weather], seas: [List<Size>]) -> Ye
     every number, sea in seas { result.credits(number, sea, weathers) }
   }
 
+  claim fails == (seas.sum(sea => given_up_by(sea, weathers)) > Int.max_value())
+  claim if succeeds {
+    result.budget.evaporated == seas.sum(sea => given_up_by(sea, weathers))
+      and result.budget.aloft == seas.sum(sea => left_aloft_by(sea, cell_count, weathers))
+  }
+
   var year = Year {
     seasons: weathers.map(_ => Rainfall.new(cell_count)),
     budget: Budget { evaporated: 0, rained: 0, aloft: 0, blown_off: 0 },
@@ -94,6 +110,9 @@ pub fn Year.new(cell_count: Size, weathers: [Weather], seas: [List<Size>]) -> Ye
   for number, sea in seas {
     invariant year.has_shape(weathers.size, cell_count, number)
     invariant every done in 0..number { year.credits(done, seas[done], weathers) }
+    invariant year.budget.evaporated == seas[..number].sum(done => given_up_by(done, weathers))
+    invariant year.budget.aloft
+      == seas[..number].sum(done => left_aloft_by(done, cell_count, weathers))
 
     year.follow_sea(cell_count, weathers, number, sea)
   }
@@ -117,10 +136,18 @@ fn Year.follow_sea(
     every season, rainfall in @seasons { rainfall.extends((old @seasons)[season]) }
   }
 
+  claim fails == (old @budget.evaporated + given_up_by(sea, weathers) > Int.max_value())
+  claim if succeeds {
+    @budget.evaporated == old @budget.evaporated + given_up_by(sea, weathers)
+      and @budget.aloft == old @budget.aloft + left_aloft_by(sea, cell_count, weathers)
+  }
+
   // What's aloft at the end of one season travels on in the next.
   var air = dry(cell_count)
   for number, weather in weathers {
     invariant air == flow_from(sea, cell_count, weathers, number).aloft
+    invariant @budget.evaporated == old @budget.evaporated + given_up_by(sea, weathers[..number])
+    invariant @budget.aloft == old @budget.aloft + air.sum()
 
     picked_up = evaporated_by(sea, weather)
     @budget.evaporated = @budget.evaporated.checked_add(picked_up) else fail TooMuchWater {}
@@ -137,9 +164,9 @@ fn Year.follow_sea(
 }
 
 fn evaporated_by(sea: [Size], weather: Weather) -> Units {
-  claim if succeeds {
-    result == sea.sum(cell => weather.evaporation.get(cell) else 0)
-  }
+  spec exact = sea.sum(cell => weather.evaporation.get(cell) else 0)
+
+  claim if exact > Int.max_value() { fails } else { succeeds and result == exact }
 
   var total: Units = 0
   for cell in sea {
