@@ -72,6 +72,7 @@ pub fn Climate.new<Sea: Owned + Key + Copy>(
 ) -> Climate<Sea> fails Mismatch | TooMuchWater {
   claim (fails Mismatch) == not fit_together(world, seasons)
   claim if succeeds { covers_match(result.sites, world.surface) }
+  claim if succeeds { has_mean_warmths(result.sites, world, seasons, physics) }
   claim if succeeds { are_the_seas(result.seas, world.surface.cells) }
   claim if succeeds {
     result.year.has_shape(seasons.size, world.surface.cells.size, result.seas.size)
@@ -292,10 +293,23 @@ fn origins(rainfalls: [Rainfall], cell: Size, sea_count: Size) -> List<Units> {
 
 fn survey<Sea: Owned>(world: World<Sea>, seasons: [Season], physics: Physics) -> Grid<Site> {
   claim covers_match(result, world.surface)
+  claim has_mean_warmths(result, world, seasons, physics)
 
   var warmth_days = List.filled(world.surface.cells.size, 0)
-  for season in seasons {
-    for cell, warmth in routes.warmths(world, season, physics) {
+  for number, season in seasons {
+    invariant warmth_days.size == world.surface.cells.size
+    invariant every cell, total in warmth_days {
+      total == warmth_by_days(cell, world, seasons[..number], physics)
+    }
+
+    spec before = warmth_days
+    warmths = routes.warmths(world, season, physics)
+    for cell, warmth in warmths {
+      invariant warmth_days.size == before.size
+      invariant every at, total in warmth_days {
+        total == before[at] + if at < cell { warmths[at] * season.days } else { 0 }
+      }
+
       warmth_days[cell] += warmth * season.days
     }
   }
@@ -316,4 +330,28 @@ spec fn covers_match<Sea: Owned>(sites: Grid<Site>, surface: Grid<Surface<Sea>>)
     and every cell, site in sites.cells {
       (site.cover is :water) == (surface.cells[cell] is :sea(_) | :lake(_, _))
     }
+}
+
+// Each site has the mean of its cell's warmth over the year's days, rounded down.
+spec fn has_mean_warmths<Sea: Owned>(
+  sites: Grid<Site>,
+  world: World<Sea>,
+  seasons: [Season],
+  physics: Physics,
+) -> Bool {
+  days = seasons.sum(season => season.days)
+  every cell, site in sites.cells {
+    site.mean_warmth * days
+      <= warmth_by_days(cell, world, seasons, physics)
+      < (site.mean_warmth + 1) * days
+  }
+}
+
+spec fn warmth_by_days<Sea: Owned>(
+  cell: Int,
+  world: World<Sea>,
+  seasons: [Season],
+  physics: Physics,
+) -> Int {
+  seasons.sum(season => (routes.warmths(world, season, physics).get(cell) else 0) * season.days)
 }
