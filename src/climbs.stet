@@ -1,10 +1,6 @@
 // Proves the rule about rising air of the water itself, on the routes that a season really has.
 
-import ./flow { Flow }
-import ./physics { Physics, warmth_at }
-import ./routes { plan }
-import ./share { Units, nearest_part }
-import ./world { Season, World }
+part of flow
 
 // Whatever water leaves a cell for a higher one, the rain on that higher cell grows by at least
 // what the same air would drop if the two were level. The rest travels on from there.

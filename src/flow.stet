@@ -1,9 +1,13 @@
 // Says exactly where a season's water goes, in terms that only claims use. transport.stet is proved
 // to do the same, so what's proved of a Flow is true of the real water.
 
-import ./routes { Hop, Route }
+part climbs
+
+import ./physics { Physics, warmth_at }
+import ./routes { Hop, Route, plan }
 import ./schedule { Schedule }
-import ./share { nearest_part }
+import ./share { Units, nearest_part }
+import ./world { Season, World }
 
 // The units at each cell that are still on the move, that have fallen, and that will stay aloft.
 pub spec data Flow { moving: [Int], rain: [Int], aloft: [Int] }
