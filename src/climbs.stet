@@ -3,7 +3,8 @@
 part of flow
 
 // Whatever water leaves a cell for a higher one, the rain on that higher cell grows by at least
-// what the same air would drop if the two were level. The rest travels on from there.
+// what the same air would drop if the two were level. The rest travels on from there. Unless the
+// latitude is warmer there, even a climb of a meter drops some share.
 pub proof fn rising_air_rains_on_the_slope(
   world: World<Int>,
   season: Season,
@@ -21,7 +22,7 @@ pub proof fn rising_air_rains_on_the_slope(
   claim if plan(world, season, physics) returns routes {
     hop = if is_zonal { routes[cell].east_west } else { routes[cell].north_south }
     level = surface.cells[cell].height()
-    if hop is :to(next, _) and surface.cells[next].height() >= level {
+    if hop is :to(next, on_slope) and surface.cells[next].height() >= level {
       here = physics.sea_level_warmth(world.latitudes[surface.place(cell).row], season.sun_latitude)
       there =
         physics.sea_level_warmth(world.latitudes[surface.place(next).row], season.sun_latitude)
@@ -30,6 +31,7 @@ pub proof fn rising_air_rains_on_the_slope(
       dropped = after.rain[next] - flow.rain[next]
       dropped >= nearest_part(units, if_level)
         and after.moving[next] == flow.moving[next] + units - dropped
+        and if surface.cells[next].height() > level and there <= here { on_slope > 0 }
     }
   }
 }
