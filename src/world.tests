@@ -26,7 +26,19 @@ test "parts that don't fit together are refused" {
   check_fit(world, [calm_season(3, 2)])
   expect check_fit(world, []) fails :no_seasons
   expect check_fit(world, [calm_season(3, 2), calm_season(2, 3)]) fails :wind_grid_of_season(1)
+  expect check_fit(world, [calm_season(3, 1), calm_season(2, 2)]) fails :wind_grid_of_season(0)
+  expect check_fit(world, [
+    calm_season(3, 2),
+    calm_season(3, 2),
+    calm_season(4, 2),
+  ]) fails :wind_grid_of_season(2)
 
   short = World { ..world, latitudes: [10.0] }
   expect check_fit(short, [calm_season(3, 2)]) fails :latitude_count(1)
+}
+
+test "a refusal says which part doesn't fit" {
+  expect "{Mismatch.no_seasons}" == "a year needs at least one season"
+  expect "{Mismatch.latitude_count(5)}" == "the map needs one latitude for each row, but has 5"
+  expect "{Mismatch.wind_grid_of_season(2)}" == "the winds of season 2 aren't the shape of the map"
 }

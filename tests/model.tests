@@ -140,6 +140,7 @@ pub fn compare(scene: Scene) {
     for season in 0..scene.seasons.size {
       sources = climate.seas_watering(place, season)
       expect sources.sum(source => source.rain) == climate.rain(place, season)
+      expect climate.rain_mm(place, season) == F64(climate.rain(place, season)) / 1000.0
       for sea, model in models {
         expect is_close(sent_by(sea, sources), model.rain[season][cell], evaporated)
       }
