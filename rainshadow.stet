@@ -297,19 +297,11 @@ fn survey<Sea: Owned>(world: World<Sea>, seasons: [Season], physics: Physics) ->
 
   var warmth_days = List.filled(world.surface.cells.size, 0)
   for number, season in seasons {
-    invariant warmth_days.size == world.surface.cells.size
     invariant every cell, total in warmth_days {
       total == warmth_by_days(cell, world, seasons[..number], physics)
     }
 
-    spec before = warmth_days
-    warmths = routes.warmths(world, season, physics)
-    for cell, warmth in warmths {
-      invariant warmth_days.size == before.size
-      invariant every at, total in warmth_days {
-        total == before[at] + if at < cell { warmths[at] * season.days } else { 0 }
-      }
-
+    for cell, warmth in routes.warmths(world, season, physics) {
       warmth_days[cell] += warmth * season.days
     }
   }

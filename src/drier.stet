@@ -115,6 +115,8 @@ proof fn splitting_keeps_order(less: Int, more: Int, route: Route) {
 
   // Each of the three shares is taken from what the ones before it leave.
   parts_keep_order(less, more, route.rained, route.rained)
+
+  // So what stays aloft is a share of what didn't fall, and the hops divide the rest.
   parts_keep_order(less - a.rained, more - b.rained, route.aloft, route.aloft)
   parts_keep_order(less - a.rained - a.stayed, more - b.rained - b.stayed, route.zonal, route.zonal)
 }
