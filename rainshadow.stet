@@ -38,6 +38,7 @@ pub type Celsius = physics.Celsius
 pub type Degrees = physics.Degrees
 pub type MmPerDay = physics.MmPerDay
 pub type DaysAloft = physics.DaysAloft
+pub type SmoothingKm = physics.SmoothingKm
 
 pub type Units = share.Units
 pub type Budget = year.Budget

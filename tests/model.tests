@@ -1,7 +1,7 @@
 // A slow model, which has no whole units and moves all the water at once. It reads the fields of
 // the package's inputs, and shares none of its arithmetic.
 
-import rainshadow { Climate, Conditions, Physics, Place, Season, Source, World }
+import rainshadow { Climate, Conditions, Grid, Physics, Place, Season, Source, Wind, World }
 
 pub data Scene { world: World<Int>, seasons: List<Season>, physics: Physics }
 
@@ -40,6 +40,33 @@ fn Scene.celsius(self, season: Season, cell: Int) -> F64 {
 
   // Warmth is kept to four decimal places.
   (exact * 10_000.0).round() / 10_000.0 - 6.5 * @km_high(cell)
+}
+
+fn Scene.is_near(self, here: Place, there: Place) -> Bool {
+  var columns = (here.column - there.column).abs()
+  if @world.wraps { columns = min(columns, @world.surface.columns - columns) }
+  rows = (here.row - there.row).abs()
+  here == there
+    or [columns, rows].all(cells => F64(cells) * @world.cell_km < @physics.wind_smoothing_km)
+}
+
+// Returns the season with each cell's wind replaced by the mean of those that are near it.
+pub fn Scene.smoothed(self, season: Season) -> Season {
+  :by_cell(given) = season.winds else return season
+  winds = Grid<Wind>.filled_by(given.columns, given.rows, here => {
+    var east = 0.0, north = 0.0, count = 0.0
+    for cell, other in given.cells {
+      if @is_near(here, given.place(cell)) {
+        east += other.east
+        north += other.north
+        count += 1.0
+      }
+    }
+
+    Wind { east: east / count, north: north / count }
+  })
+
+  Season { ..season, winds: :by_cell(winds) }
 }
 
 // Returns the speeds to the east and to the north.
@@ -120,8 +147,9 @@ fn Model.spread(edit self, scene: Scene, number: Size, celsius: [F64], cell: Int
 }
 
 // Expects all that the package says of a scene's water and warmth to match the model.
-pub fn compare(scene: Scene) {
-  climate = Climate.new(scene.world, scene.seasons, scene.physics)
+pub fn compare(given: Scene) {
+  climate = Climate.new(given.world, given.seasons, given.physics)
+  scene = Scene { ..given, seasons: given.seasons.map(season => given.smoothed(season)) }
   var models = Map<Int, Model>()
   for cell in 0..scene.cell_count() {
     if scene.sea(cell) is some(sea) and not models.has(sea) { models[sea] = follow(scene, sea) }

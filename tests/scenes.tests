@@ -15,6 +15,7 @@ expect Physics {} == Physics {
   evaporation_mm: 6.0,
   days_aloft: 4.0,
   halving_degrees: 15,
+  wind_smoothing_km: 200.0,
 }
 
 type Side = Int where 1 <= it <= 4
@@ -137,16 +138,27 @@ fn random_scene(columns: Int, rows: Int, edit rng: random.Rng) -> Scene {
   Scene { world, seasons, physics }
 }
 
+// Compares a scene with its winds as they're given, and then smoothed over up to 8 cells each way.
+// Half of those settings end exactly on a cell's center.
+fn compare_rough_and_smooth(take scene: Scene, edit rng: random.Rng) {
+  for half_cells in [0, 2 + rng.below(15)] {
+    scene.physics.wind_smoothing_km = F64(half_cells) / 2.0 * scene.world.cell_km
+    model.compare(scene)
+  }
+}
+
 test "seas and lakes match the model at other rates, scales and numbers of seasons" (seed: u64) {
   var rng = random.new(seed)
-  model.compare(random_scene(1 + rng.below(7), 1 + rng.below(7), edit rng))
+  scene = random_scene(1 + rng.below(7), 1 + rng.below(7), edit rng)
+  compare_rough_and_smooth(scene, edit rng)
 }
 
 // A sea's rain is stored in blocks of 128 cells, and these maps take several.
 test "large, wide and tall maps match the model" {
   (columns, rows) = each((23, 17), (150, 2), (2, 150))
   var rng = random.new(each(1, 2))
-  model.compare(random_scene(columns, rows, edit rng))
+  scene = random_scene(columns, rows, edit rng)
+  compare_rough_and_smooth(scene, edit rng)
 }
 
 // Generated values lean toward the ends of their ranges. There's no loop, which could take hours.

@@ -3,6 +3,7 @@
 import rainshadow {
   Climate, Grid, Kilometers, Latitude, Place, Season, Surface, Wind, Winds, World,
 }
+import random
 import ./maps { at }
 
 fn plain(columns: Int, rows: Int, cell_km: Kilometers, is_sea: fn(Place) -> Bool) -> World<Int> {
@@ -50,4 +51,26 @@ test "the rain where two belts of wind meet is spread over many cells" {
   climate = year_of(world, winds)
   rain = [600, 700, 749].map(column => Int(climate.rain(at(column))))
   expect are_about(rain, [621_788, 5_239_147, 4_861_657])
+}
+
+test "noise in a wind from any side neither dries an island nor floods it" (seed: u64) {
+  var rng = random.new(seed)
+  world = plain(40, 40, 1.0 + 9.0 * rng.float(), place => {
+    not (15 <= place.column < 25 and 15 <= place.row < 25)
+  })
+
+  (speed, heading) = (4.0 + 16.0 * rng.float(), (360.0 * rng.float()).to_radians())
+  steady = Wind { east: speed * heading.sin(), north: speed * heading.cos() }
+  noisy = by_cell(world, _ => Wind {
+    east: steady.east + 2.0 * rng.float() - 1.0,
+    north: steady.north + 2.0 * rng.float() - 1.0,
+  })
+
+  (smooth, rough) = (year_of(world, :everywhere(steady)), year_of(world, noisy))
+  island = List.filled_by(100, cell => at(15 + cell % 10, 15 + cell / 10))
+  for place in island { expect rough.rain_mm(place) > 0.9 * smooth.rain_mm(place) }
+
+  // Prevailing winds still meet a little, so a single cell may gain more than the island does.
+  expect island.sum(place => rough.rain_mm(place))
+    < 1.1 * island.sum(place => smooth.rain_mm(place))
 }
