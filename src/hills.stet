@@ -8,6 +8,7 @@ import ./physics { Physics }
 import ./routes { hills_only_take_water, is_raised_plain, plan, row_warmths }
 import ./schedule { Schedule }
 import ./share { Units }
+import ./smoothing { prevailing }
 import ./world { Height, Season, Surface, Winds, World }
 import ./year { Weather, flow_from, moistened, weathers_of }
 
@@ -121,11 +122,12 @@ proof fn hills_only_steepen_a_season(
 
   if Weather.of(plain, season, physics) returns gentle
       and Weather.of(hilly, season, physics) returns steep {
-    hills_only_steepen_routes(plain, hilly, level, season, physics)
+    winds = prevailing(season.winds, plain.cell_km, plain.wraps, physics.wind_smoothing_km)
+    hills_only_steepen_routes(plain, hilly, level, Season { ..season, winds }, physics)
     drops_leave_the_schedule_alone(
       plain.surface,
       hilly.surface,
-      season.winds,
+      winds,
       steep.routes,
       gentle.routes,
       left_alone(plain, hilly),

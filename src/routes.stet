@@ -37,7 +37,7 @@ pub fn row_warmths(
   latitudes.map(latitude => physics.sea_level_warmth(latitude, season.sun_latitude))
 }
 
-// Returns the route of each cell.
+// Returns the route of each cell. The season's winds have to be the prevailing ones.
 pub fn plan<Sea: Owned>(world: World<Sea>, season: Season, physics: Physics) -> List<Route> {
   claim result.size == world.surface.cells.size
 

@@ -6,6 +6,7 @@ import ./rainfall { Rainfall }
 import ./routes { Route }
 import ./schedule { Schedule }
 import ./share { Units }
+import ./smoothing { prevailing }
 import ./transport { carry, dry }
 import ./world { Season, World }
 
@@ -13,12 +14,17 @@ import ./world { Season, World }
 pub data Weather { routes: List<Route>, schedule: Schedule, evaporation: List<Units> }
 
 pub fn Weather.of<Sea: Owned>(world: World<Sea>, season: Season, physics: Physics) -> Weather {
-  claim if routes.plan(world, season, physics) returns planned { result.routes == planned }
+  claim if prevailing(
+    season.winds, world.cell_km, world.wraps, physics.wind_smoothing_km,
+  ) returns winds and routes.plan(world, Season { ..season, winds }, physics) returns planned {
+    result.routes == planned
+  }
 
+  winds = prevailing(season.winds, world.cell_km, world.wraps, physics.wind_smoothing_km)
   warmths = routes.warmths(world, season, physics)
-  planned = routes.plan(world, season, physics)
+  planned = routes.plan(world, Season { ..season, winds }, physics)
   Weather {
-    schedule: Schedule.of(world.surface, season.winds, planned),
+    schedule: Schedule.of(world.surface, winds, planned),
     routes: planned,
     evaporation: warmths.map(warmth => physics.evaporation(warmth, season.days)),
   }

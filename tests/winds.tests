@@ -1,7 +1,8 @@
 // Winds that are given by cell, on level land at latitude 40, with the year's rain in whole units.
 
 import rainshadow {
-  Climate, Grid, Kilometers, Latitude, Place, Season, Surface, Wind, Winds, World,
+  Climate, Grid, Kilometers, Latitude, Physics, Place, Season, SmoothingKm, Surface, Wind, Winds,
+  World,
 }
 import random
 import ./maps { at }
@@ -18,8 +19,16 @@ fn by_cell(world: World<Int>, wind_at: fn(Place) -> Wind) -> Winds {
   :by_cell(Grid<Wind>.filled_by(world.surface.columns, world.surface.rows, wind_at))
 }
 
-fn year_of(world: World<Int>, winds: Winds) -> Climate<Int> {
-  Climate.new(world, [Season { days: 365, winds }])
+fn year_of(world: World<Int>, winds: Winds, physics: Physics = Physics {}) -> Climate<Int> {
+  Climate.new(world, [Season { days: 365, winds }], physics)
+}
+
+fn smoothed_over(km: SmoothingKm) -> Physics { Physics { wind_smoothing_km: km } }
+
+// In reading order.
+fn rain_by_cell(world: World<Int>, winds: Winds, physics: Physics = Physics {}) -> List<Int> {
+  climate = year_of(world, winds, physics)
+  List.filled_by(world.surface.cells.size, cell => climate.rain(world.surface.place(cell)))
 }
 
 fn are_about(rain: [Int], expected: [Int]) -> Bool {
@@ -27,7 +36,7 @@ fn are_about(rain: [Int], expected: [Int]) -> Bool {
 }
 
 // The rain on the cells 500 km from the coast, in a westerly with up to so much crosswind.
-fn rain_inland(crosswind: F64) -> List<Int> {
+fn rain_inland(crosswind: F64, physics: Physics = Physics {}) -> List<Int> {
   world = plain(700, 100, 3.0, place => place.column < 500)
   var x = 1
   winds = by_cell(world, _ => {
@@ -35,7 +44,7 @@ fn rain_inland(crosswind: F64) -> List<Int> {
     Wind { east: 8.0, north: crosswind * F64(x % 201 - 100) / 100.0 }
   })
 
-  climate = year_of(world, winds)
+  climate = year_of(world, winds, physics)
   List.filled_by(100, row => climate.rain(at(666, row)))
 }
 
@@ -43,6 +52,11 @@ test "a little crosswind doesn't turn a plain into a desert" {
   rain = rain_inland(crosswind: 1.0)
   expect are_about([rain.sum() / 100, try rain.min(), try rain.max()], [560_396, 531_975, 609_872])
   expect rain_inland(crosswind: 0.0).all(units => units == 555_386)
+}
+
+test "with no smoothing, every meeting of winds counts" {
+  expect rain_inland(crosswind: 1.0, physics: smoothed_over(0.0)).sum() == 1_099_202
+  expect rain_inland(crosswind: 0.0, physics: smoothed_over(0.0)).all(units => units == 555_386)
 }
 
 test "the rain where two belts of wind meet is spread over many cells" {
@@ -73,4 +87,56 @@ test "noise in a wind from any side neither dries an island nor floods it" (seed
   // Prevailing winds still meet a little, so a single cell may gain more than the island does.
   expect island.sum(place => rough.rain_mm(place))
     < 1.1 * island.sum(place => smooth.rain_mm(place))
+}
+
+fn rain_on_five_cells(wraps: Bool, physics: Physics = Physics {}) -> List<Int> {
+  world = World { ..plain(5, 1, 100.0, place => place.column == 0), wraps }
+  speeds = [12.0, 6.0, 3.0, 9.0, 0.0]
+  rain_by_cell(world, by_cell(world, place => Wind { east: speeds[place.column] }), physics)
+}
+
+test "a cell that's off the map, or exactly the setting away, isn't near" {
+  expect are_about(rain_on_five_cells(wraps: false), [49_754, 381_259, 206_110, 348_953, 36_811])
+}
+
+test "a setting of no more than a cell's side leaves the winds as they're given" {
+  expect rain_on_five_cells(wraps: false, physics: smoothed_over(each(100.0, 0.0)))
+    == [37_611, 798_064, 397_987, 11_302, 351_431]
+}
+
+test "on a map that wraps, cells are near across the edge, and each counts once" {
+  expect are_about(rain_on_five_cells(wraps: true), [468_097, 86_432, 369_681, 625_886, 43_393])
+
+  all_near = rain_on_five_cells(wraps: true, physics: smoothed_over(1000.0))
+  expect are_about(all_near, [346_890, 330_766, 315_388, 300_726, 286_750])
+}
+
+test "the cells that are near make a square" {
+  world = plain(3, 3, 100.0, place => place == at(0, 2))
+  winds = by_cell(world, place => {
+    if place == at(1, 1) { Wind { east: 36.0, north: 18.0 } } else { Wind {} }
+  })
+
+  expected = [3040, 42_918, 5071, 86_432, 192_662, 12_465, 33_521, 278_998, 10_676]
+  expect are_about(rain_by_cell(world, winds, smoothed_over(120.0)), expected)
+}
+
+fn expect_same_as_everywhere(wind: Wind, cell_km: Kilometers, physics: Physics) {
+  world = plain(30, 7, cell_km, place => place.column < 10)
+  (repeated, steady) = (by_cell(world, _ => wind), Winds.everywhere(wind))
+  expect rain_by_cell(world, repeated, physics) == rain_by_cell(world, steady, physics)
+  expect year_of(world, repeated, physics).budget() == year_of(world, steady, physics).budget()
+}
+
+test "the same wind in every cell gives exactly the answers of that wind everywhere" {
+  wind = each(Wind { east: 7.3, north: 0.1 }, Wind { east: 1000.0, north: -1000.0 })
+  expect_same_as_everywhere(wind, 10.0, smoothed_over(each(0.0, 35.0, 200.0, 1_000_000.0)))
+}
+
+test "any wind is the same by cell as everywhere, at any settings" (
+  wind: Wind,
+  cell_km: Kilometers,
+  physics: Physics,
+) {
+  expect_same_as_everywhere(wind, cell_km, physics)
 }
