@@ -3,7 +3,7 @@
 
 pub module
 
-part proofs/plains
+part proofs/plains, proofs/steady_winds
 
 import ./src/biomes { is_missing, is_tidy, suits }
 import ./src/grid

@@ -15,6 +15,13 @@ pub fn prevailing(
   wraps: Bool,
   smoothing_km: SmoothingKm,
 ) -> Winds {
+  claim if given is :everywhere(_) { identical(result, given) }
+  claim if given is :by_cell(grid) and smoothing_km <= cell_km {
+    every place: Place {
+      if grid.has(place) { result.at(place) == given.at(place) }
+    }
+  }
+
   :by_cell(winds) = given else return given
 
   // These two have to be exact, even for a speed that isn't a whole number of ticks.
@@ -34,6 +41,7 @@ pub fn prevailing(
 // Returns the most columns, or rows, that can be between the centers of cells that are near.
 fn reach_of(smoothing_km: SmoothingKm, cell_km: Kilometers) -> Size {
   require smoothing_km > cell_km
+  claim F64(result) * cell_km < smoothing_km <= F64(result + 1) * cell_km
 
   // The quotient is rounded, so it's the product that decides about a cell on the border.
   border = (smoothing_km / cell_km).round().to_int() else panic("a cell has some width")
@@ -44,8 +52,18 @@ fn reach_of(smoothing_km: SmoothingKm, cell_km: Kilometers) -> Size {
 // east edge, and go on from the west.
 data Span { start: Size, end: Size }
 
+spec fn Span.has(self, at: Int) -> Bool { @start <= at < @end }
+
 // Returns those of `count` columns or rows that are within reach of one of them, each once.
 fn Span.around(center: Size, reach: Size, count: Size, wraps: Bool) -> Span {
+  require center < count
+  claim result.start < count and result.start < result.end <= result.start + count
+  claim every other in 0..count {
+    apart = (other - center).abs()
+    (result.has(other) or result.has(other + count))
+      == (apart <= reach or (wraps and count - apart <= reach))
+  }
+
   if not wraps {
     return Span { start: max(center - reach, 0), end: min(center + reach + 1, count) }
   }
