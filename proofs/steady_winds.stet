@@ -23,8 +23,6 @@ pub proof fn one_wind_is_the_same_by_cell(
     prove every number, season in seasons { other[number] == usual[number] } by {
       spelling_out_keeps_the_weather(map, season, spelled_out[number], physics)
     }
-
-    prove other == usual
   }
 }
 
