@@ -1,4 +1,7 @@
+import random
+import ./grid { Grid }
 import ./share { whole }
+import ./world { Latitude, Wind }
 
 // On a map of one cell, half the water falls, a quarter stays and a quarter leaves.
 fn showery(evaporation: Units) -> Weather {
@@ -23,4 +26,26 @@ test "a year is refused only when its water can't be counted" {
   most = Int.max_value()
   expect Year.new(1, [showery(most - 1), showery(1)], [[0]]).budget.evaporated == most
   expect Year.new(1, [showery(most), showery(1)], [[0]]) fails TooMuchWater {}
+}
+
+// The amounts would hardly show a loop that's swept by the given winds, but it would be slow.
+test "the schedule goes by the prevailing winds, as the routes do" (seed: u64) {
+  var rng = random.new(seed)
+  globe = World<Int> {
+    surface: Grid.filled_by(6, 5, _ => :land(0)),
+    latitudes: List.filled(5, Latitude(40.0)),
+    cell_km: 100.0,
+    wraps: true,
+  }
+
+  gusts =
+    Grid<Wind>.filled_by(6, 5, _ => Wind { east: rng.float() - 0.3, north: rng.float() - 0.5 })
+  rough = Season { days: 90, winds: :by_cell(gusts) }
+  smooth = Season {
+    days: 90,
+    winds: prevailing(rough.winds, 100.0, wraps: true, smoothing_km: 200.0),
+  }
+
+  expect Weather.of(globe, rough, Physics {})
+    == Weather.of(globe, smooth, Physics { wind_smoothing_km: 0.0 })
 }

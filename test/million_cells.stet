@@ -15,9 +15,12 @@ fn climate_of(rows: Extent) -> Climate<Text> {
   })
 
   world = World { surface, latitudes: List.filled(rows, Latitude(35.0)), cell_km: 3.0 }
+  gusts =
+    Grid<Wind>.filled_by(side, rows, place => Wind { east: 5.0 + F64(place.column % 7) / 3.0 })
   Climate.new(world, [
     Season { days: 183, winds: :everywhere(Wind { east: 8.0 }), sun_latitude: 15.0 },
     Season { days: 182, winds: :everywhere(Wind { east: -3.0 }), sun_latitude: -15.0 },
+    Season { days: 30, winds: :by_cell(gusts) },
   ])
 }
 

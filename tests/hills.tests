@@ -72,7 +72,10 @@ test "hills never make a plain wetter in winds that turn and loop" (
   var rng = random.new(seed)
   landscape = rolling_landscape(edit rng)
   seasons = List.filled_by(1 + rng.below(3), _ => gusty_season(landscape, edit rng))
-  expect_no_wetter(landscape, seasons, other_physics else Physics {}, 200.0, wraps)
+  for wind_smoothing_km in [0.0, 300.0, 500.0, 1000.0] {
+    physics = Physics { ..(other_physics else Physics {}), wind_smoothing_km }
+    expect_no_wetter(landscape, seasons, physics, 200.0, wraps)
+  }
 }
 
 // Each sea cell gives up at most some hundreds of units, so rounding decides where many of them go.

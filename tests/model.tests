@@ -51,7 +51,7 @@ fn Scene.is_near(self, here: Place, there: Place) -> Bool {
 }
 
 // Returns the season with each cell's wind replaced by the mean of those that are near it.
-pub fn Scene.smoothed(self, season: Season) -> Season {
+fn Scene.smoothed(self, season: Season) -> Season {
   :by_cell(given) = season.winds else return season
   winds = Grid<Wind>.filled_by(given.columns, given.rows, here => {
     var east = 0.0, north = 0.0, count = 0.0
