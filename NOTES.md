@@ -2,12 +2,14 @@
 
 ## Rules that must always hold
 1. No water appears or vanishes: the whole units that evaporated equal those rained out, still aloft and blown off the map, and none of those is negative.
-2. Rising air never drops a smaller share of its water than it would over level ground.
-3. Raising hills on a level plain never makes the rest of that plain wetter, in any season. A level plain is a map whose land is all at one height, and no lower than any of its water.
+2. Rising air never drops a smaller share of its water than it would over level ground. Climbs go by felt heights.
+3. Raising hills on a level plain never gives more rain, in any season, to land that has no raised land near it, so long as no cell is near both raised land and water lower than the plain. "Near" goes by `height_smoothing_km`. A level plain is a map whose land is all at one height, and no lower than any of its water.
 4. The seas that are named for a place account for all of its rain, and each really sent some.
 5. Every cell gets the biome of the first row of my table that fits it, and never a guess.
 6. A climate that's missing from my table is reported with all of its cells, and no others.
 7. A wind given by cell that's the same in every cell gives exactly the answers of that wind given everywhere, whatever `wind_smoothing_km` is.
+8. The air never meets a cliff. Apart from rounding, the felt heights of two cells that share a side differ by no more than the map's highest height minus its lowest, divided by n. That's the fewest cells, from 1 up, whose sides come to `height_smoothing_km`.
+9. A felt height is rounded by a centimeter at most. Where all the near cells have one height, it's exactly that.
 
 ## Other rules
 - Water cells have biomes too, and need a row of their own in the table. A table with no row for water has them reported as missing.
@@ -17,8 +19,10 @@
 - Seas that sent a place equal amounts are listed in the order that they first appear on the map, reading from the northwest. Missing climates and their cells are in that order too.
 - Every cell has the same area, whatever its latitude, and the north and south edges never join.
 - A wind toward the north blows toward row 0, even if the latitudes are listed from south to north.
-- Whether a cell is near goes by the product as floats give it. Three cells of 0.3 km come to a hair under 0.9, so they're within a `wind_smoothing_km` of 0.9.
+- Whether a cell is near goes by the product as floats give it. Three cells of 0.3 km come to a hair under 0.9, so they're within a `wind_smoothing_km` of 0.9, and a `height_smoothing_km` of 0.9 makes n 4.
 - Winds that differ are averaged in steps of 2^−53 m/s, so a mean that's slower than that is a calm.
+- Felt heights are kept in whole micrometers, and are less than two of those below the exact mean.
+- The share that a chill drops is rounded down to parts in 2^30, but the slightest chill drops one part.
 - Land and water of the same height and latitude are equally warm. Warmth is kept to four decimal places.
 - A share of water is rounded to the nearest unit, but at least one unit falls each time that a sea's water passes over a cell. So renaming part of a sea can change the rain by that rounding.
 - The year is as long as its seasons add up to, and its rain isn't scaled to 365 days.
