@@ -10,11 +10,12 @@ import ./src/grid
 import ./src/hills { is_plain_with_hills, left_alone }
 import ./src/physics { Warmth, per_degree }
 import ./src/rainfall { Rainfall, added }
+import ./src/relief { felt_heights }
 import ./src/routes
 import ./src/seas { are_the_seas, cells_of, find_seas }
 import ./src/share
 import ./src/transport { dry }
-import ./src/world { check_fit, fit_together }
+import ./src/world { FeltHeight, check_fit, fit_together, per_meter }
 import ./src/year { Year, given_up_by, left_aloft_by, weathers_of }
 
 pub type Grid<T: Owned> = grid.Grid<T>
@@ -39,6 +40,7 @@ pub type Degrees = physics.Degrees
 pub type MmPerDay = physics.MmPerDay
 pub type DaysAloft = physics.DaysAloft
 pub type SmoothingKm = physics.SmoothingKm
+pub type HeightSmoothingKm = physics.HeightSmoothingKm
 
 pub type Units = share.Units
 pub type Budget = year.Budget
@@ -60,7 +62,12 @@ pub fn latitudes_between(north: Latitude, south: Latitude, rows: Extent) -> List
 
 // A year of rain and warmth over a map. Its methods take places that are on the map, and seasons by
 // their position in the list that it was given. With no season, they answer for the whole year.
-pub type Climate<Sea: Owned> { sites: Grid<Site>, seas: List<Sea>, year: Year }
+pub type Climate<Sea: Owned> {
+  sites: Grid<Site>,
+  felt: Grid<FeltHeight>,
+  seas: List<Sea>,
+  year: Year,
+}
   claim has_no_repeats(@seas)
 
 // `mean_warmth` is over the year, and is rounded down.
@@ -106,9 +113,11 @@ pub fn Climate.new<Sea: Owned + Key + Copy>(
   check_fit(world, seasons)
 
   cells_by_sea = find_seas(world.surface)
+  felt = felt_heights(world, physics.height_smoothing_km)
   weathers = weathers_of(world, seasons, physics)
   Climate {
     sites: survey(world, seasons, physics),
+    felt,
     seas: cells_by_sea.keys(),
     year: Year.new(world.surface.cells.size, weathers, cells_by_sea.values()),
   }
@@ -131,6 +140,9 @@ pub fn Climate.rain_mm(self, place: Place, season: Size? = none) -> F64 {
 pub fn Climate.celsius(self, place: Place) -> F64 {
   F64(@sites.at(place).mean_warmth) / F64(per_degree)
 }
+
+// The height that the air feels, in meters. It's a weighted mean of the heights near the place.
+pub fn Climate.felt_height(self, place: Place) -> F64 { F64(@felt.at(place)) / F64(per_meter) }
 
 // Returns what a table of biomes is matched against.
 pub fn Climate.conditions(self, place: Place) -> Conditions {

@@ -8,6 +8,7 @@ pub type Degrees = Int where 1 <= it <= 1000
 pub type MmPerDay = F64 where 0.0 <= it <= 1000.0
 pub type DaysAloft = F64 where 0.001 <= it <= 1000.0
 pub type SmoothingKm = F64 where 0.0 <= it <= 1_000_000.0
+pub type HeightSmoothingKm = F64 where 0.0 <= it <= 1000.0
 
 // The defaults suit a continent on a planet like Earth.
 pub data Physics {
@@ -29,6 +30,10 @@ pub data Physics {
   // Winds that are given by cell are averaged over the cells that are less than this far away, both
   // in columns and in rows. Lower this for a small map with local winds.
   wind_smoothing_km: SmoothingKm = 200.0,
+
+  // The air feels a weighted mean of the heights that are less than this far away, both in columns
+  // and in rows. Lower this for a small map with narrow ridges.
+  height_smoothing_km: HeightSmoothingKm = 50.0,
 }
 
 // A temperature, in ten-thousandths of a degree Celsius.

@@ -39,7 +39,7 @@ pub fn prevailing(
 }
 
 // Returns the most columns, or rows, that can be between the centers of cells that are near.
-fn reach_of(smoothing_km: SmoothingKm, cell_km: Kilometers) -> Size {
+pub fn reach_of(smoothing_km: SmoothingKm, cell_km: Kilometers) -> Size {
   require smoothing_km > cell_km
   claim F64(result) * cell_km < smoothing_km <= F64(result + 1) * cell_km
 

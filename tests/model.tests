@@ -42,12 +42,35 @@ fn Scene.celsius(self, season: Season, cell: Int) -> F64 {
   (exact * 10_000.0).round() / 10_000.0 - 6.5 * @km_high(cell)
 }
 
-fn Scene.is_near(self, here: Place, there: Place) -> Bool {
+// Returns how many columns apart two places are, and how many rows.
+fn Scene.apart(self, here: Place, there: Place) -> [Int; 2] {
   var columns = (here.column - there.column).abs()
   if @world.wraps { columns = min(columns, @world.surface.columns - columns) }
-  rows = (here.row - there.row).abs()
-  here == there
-    or [columns, rows].all(cells => F64(cells) * @world.cell_km < @physics.wind_smoothing_km)
+  [columns, (here.row - there.row).abs()]
+}
+
+fn Scene.is_near(self, here: Place, there: Place, smoothing_km: F64) -> Bool {
+  here == there or @apart(here, there).all(cells => F64(cells) * @world.cell_km < smoothing_km)
+}
+
+// Returns each cell's felt height, in kilometers.
+fn Scene.felt_km(self) -> List<F64> {
+  var n = 1
+  while F64(n) * @world.cell_km < @physics.height_smoothing_km { n += 1 }
+
+  List.filled_by(@cell_count(), cell => {
+    var total = 0.0, weights = 0.0
+    for other in 0..@cell_count() {
+      [columns, rows] = @apart(@world.surface.place(cell), @world.surface.place(other))
+      if columns < n and rows < n {
+        weight = F64((n - columns) * (n - rows))
+        total += weight * @km_high(other)
+        weights += weight
+      }
+    }
+
+    total / weights
+  })
 }
 
 // Returns the season with each cell's wind replaced by the mean of those that are near it.
@@ -56,7 +79,7 @@ fn Scene.smoothed(self, season: Season) -> Season {
   winds = Grid<Wind>.filled_by(given.columns, given.rows, here => {
     var east = 0.0, north = 0.0, count = 0.0
     for cell, other in given.cells {
-      if @is_near(here, given.place(cell)) {
+      if @is_near(here, given.place(cell), @physics.wind_smoothing_km) {
         east += other.east
         north += other.north
         count += 1.0
@@ -150,6 +173,7 @@ fn Model.spread(edit self, scene: Scene, number: Size, celsius: [F64], cell: Int
 pub fn compare(given: Scene) {
   climate = Climate.new(given.world, given.seasons, given.physics)
   scene = Scene { ..given, seasons: given.seasons.map(season => given.smoothed(season)) }
+  felt_km = scene.felt_km()
   var models = Map<Int, Model>()
   for cell in 0..scene.cell_count() {
     if scene.sea(cell) is some(sea) and not models.has(sea) { models[sea] = follow(scene, sea) }
@@ -162,6 +186,10 @@ pub fn compare(given: Scene) {
       column: cell % scene.world.surface.columns,
       row: cell / scene.world.surface.columns,
     }
+
+    // The package rounds down by under two micrometers. The last digits allow for the model's
+    // floats.
+    expect -0.000_000_01 < 1000.0 * felt_km[cell] - climate.felt_height(place) < 0.000_002_01
 
     rained += climate.rain(place)
     compare_conditions(scene, cell, climate, place)

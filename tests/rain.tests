@@ -96,6 +96,7 @@ test "a place that's off the map is never answered for" {
   expect panics(() => climate.rain(outside))
   expect panics(() => climate.conditions(outside).celsius)
   expect panics(() => climate.seas_watering(outside).size)
+  expect panics(() => climate.felt_height(outside).to_fixed(0).size)
 }
 
 test "a season that wasn't given is never answered for" {

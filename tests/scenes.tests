@@ -16,6 +16,7 @@ expect Physics {} == Physics {
   days_aloft: 4.0,
   halving_degrees: 15,
   wind_smoothing_km: 200.0,
+  height_smoothing_km: 50.0,
 }
 
 type Side = Int where 1 <= it <= 4
