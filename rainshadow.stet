@@ -7,7 +7,7 @@ part proofs/plains, proofs/steady_winds
 
 import ./src/biomes { is_missing, is_tidy, suits }
 import ./src/grid
-import ./src/hills { is_plain_with_hills, left_alone }
+import ./src/hills { Raising, is_plain_with_hills }
 import ./src/physics { Warmth, per_degree }
 import ./src/rainfall { Rainfall, added }
 import ./src/relief { felt_heights }
@@ -86,13 +86,17 @@ pub fn Climate.new<Sea: Owned + Key + Copy>(
     result.year.has_shape(seasons.size, world.surface.cells.size, result.seas.size)
   }
 
+  claim if succeeds and felt_heights(world, physics.height_smoothing_km) returns heights {
+    result.felt == heights
+  }
+
   // The rain that's on record under a name is just what evaporated from the cells of that name.
   claim if succeeds {
     every number, name in result.seas {
       result.year.credits(
         number,
         cells_of(name, world.surface.cells),
-        weathers_of(world, seasons, physics),
+        weathers_of(world, result.felt, seasons, physics),
       )
     }
   }
@@ -100,7 +104,8 @@ pub fn Climate.new<Sea: Owned + Key + Copy>(
   // The budget is of that same water, and a year is only refused if that water can't be counted.
   claim if fit_together(world, seasons)
       and find_seas(world.surface) returns found
-      and weathers_of(world, seasons, physics) returns planned {
+      and felt_heights(world, physics.height_smoothing_km) returns heights
+      and weathers_of(world, heights, seasons, physics) returns planned {
     evaporated = found.values().sum(sea => given_up_by(sea, planned))
     aloft = found.values().sum(sea => left_aloft_by(sea, world.surface.cells.size, planned))
     if evaporated > Int.max_value() {
@@ -114,7 +119,7 @@ pub fn Climate.new<Sea: Owned + Key + Copy>(
 
   cells_by_sea = find_seas(world.surface)
   felt = felt_heights(world, physics.height_smoothing_km)
-  weathers = weathers_of(world, seasons, physics)
+  weathers = weathers_of(world, felt, seasons, physics)
   Climate {
     sites: survey(world, seasons, physics),
     felt,

@@ -18,10 +18,11 @@ pub proof fn one_wind_is_the_same_by_cell(
     other.seas == usual.seas and identical(other.year, usual.year)
   }
 
-  if weathers_of(map, seasons, physics) returns usual
-      and weathers_of(map, spelled_out, physics) returns other {
+  if felt_heights(map, physics.height_smoothing_km) returns felt
+      and weathers_of(map, felt, seasons, physics) returns usual
+      and weathers_of(map, felt, spelled_out, physics) returns other {
     prove every number, season in seasons { other[number] == usual[number] } by {
-      spelling_out_keeps_the_weather(map, season, spelled_out[number], physics)
+      spelling_out_keeps_the_weather(map, felt, season, spelled_out[number], physics)
     }
   }
 }
@@ -37,13 +38,14 @@ spec fn spells_out(other: Season, season: Season) -> Bool {
 
 proof fn spelling_out_keeps_the_weather(
   map: World<Int>,
+  felt: Grid<FeltHeight>,
   season: Season,
   other: Season,
   physics: Physics,
 ) {
   require spells_out(other, season)
-  claim if year.Weather.of(map, season, physics) returns usual
-      and year.Weather.of(map, other, physics) returns weather {
+  claim if year.Weather.of(map, felt, season, physics) returns usual
+      and year.Weather.of(map, felt, other, physics) returns weather {
     weather == usual
   }
 }

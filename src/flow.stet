@@ -3,11 +3,12 @@
 
 part climbs
 
-import ./physics { Physics, warmth_at }
+import ./grid { Grid }
+import ./physics { Physics }
 import ./routes { Hop, Route, plan }
 import ./schedule { Schedule }
 import ./share { Units, nearest_part }
-import ./world { Season, World }
+import ./world { FeltHeight, Season, World }
 
 // The units at each cell that are still on the move, that have fallen, and that will stay aloft.
 pub spec data Flow { moving: [Int], rain: [Int], aloft: [Int] }

@@ -5,11 +5,11 @@ import ./drier { TwoMaps, carrying_keeps_order, is_no_wetter, is_steeper }
 import ./flow { Flow }
 import ./grid { Grid }
 import ./physics { Physics }
-import ./routes { hills_only_take_water, is_raised_plain, plan, row_warmths }
+import ./routes { hills_only_take_water, is_felt_as_raised, plan, row_warmths }
 import ./schedule { Schedule }
 import ./share { Units }
 import ./smoothing { prevailing }
-import ./world { Height, Season, Surface, Winds, World }
+import ./world { FeltHeight, Height, Season, Surface, Winds, World, per_meter }
 import ./year { Weather, flow_from, moistened, weathers_of }
 
 // The two worlds are the same but for some land that's higher in `hilly`. In `plain`, all the land
@@ -25,34 +25,68 @@ pub spec fn is_plain_with_hills(plain: World<Int>, hilly: World<Int>, level: Hei
     }
 }
 
-pub spec fn left_alone(plain: World<Int>, hilly: World<Int>) -> [Bool] {
-  range_list(0, plain.surface.cells.size)
-    .map(cell => hilly.surface.cells.get(cell) == plain.surface.cells.get(cell))
+// Whether `before` can be a cell of a plain at this level, and `after` the same cell once hills are
+// raised. A plain's water is no higher than its land, and stays as it is.
+spec fn is_raised_plain(before: Surface<Int>, after: Surface<Int>, level: Height) -> Bool {
+  match before {
+    :land(height) => height == level and after is :land(raised) and raised >= level
+    :sea(_) | :lake(_, _) => before.height() <= level and after == before
+  }
 }
 
-proof fn hills_only_steepen_routes(
+// A plain without its hills and with them, and the heights that the air feels on each.
+pub spec data Raising {
   plain: World<Int>,
   hilly: World<Int>,
   level: Height,
-  season: Season,
-  physics: Physics,
-) {
-  require is_plain_with_hills(plain, hilly, level), plain.latitudes.size == plain.surface.rows
-  claim if plan(plain, season, physics) returns gentle
-      and plan(hilly, season, physics) returns steep {
-    TwoMaps { steep, gentle, is_spared: left_alone(plain, hilly) }.differ_only_in_drops()
+  felt_plain: Grid<FeltHeight>,
+  felt_hilly: Grid<FeltHeight>,
+}
+
+pub spec fn Raising.fills_no_hollow(self) -> Bool {
+  (columns, rows) = (@plain.surface.columns, @plain.surface.rows)
+  is_plain_with_hills(@plain, @hilly, @level)
+    and @plain.latitudes.size == rows
+    and @felt_plain.columns == columns
+    and @felt_plain.rows == rows
+    and @felt_hilly.columns == columns
+    and @felt_hilly.rows == rows
+    and every cell, before in @felt_plain.cells {
+      is_felt_as_raised(before, @felt_hilly.cells[cell], @level * per_meter)
+    }
+}
+
+// Marks the cells that are felt as they were.
+pub spec fn Raising.spared(self) -> [Bool] {
+  range_list(0, @plain.surface.cells.size)
+    .map(cell => @felt_hilly.cells.get(cell) == @felt_plain.cells.get(cell))
+}
+
+// Marks the cells whose own height is as it was, and so their warmth.
+pub spec fn Raising.unraised(self) -> [Bool] {
+  range_list(0, @plain.surface.cells.size)
+    .map(cell => @hilly.surface.cells.get(cell) == @plain.surface.cells.get(cell))
+}
+
+proof fn hills_only_steepen_routes(raising: Raising, season: Season, physics: Physics) {
+  require raising.fills_no_hollow()
+  claim if plan(raising.plain, raising.felt_plain, season, physics) returns gentle
+      and plan(raising.hilly, raising.felt_hilly, season, physics) returns steep {
+    TwoMaps { steep, gentle, is_spared: raising.spared() }.differ_only_in_drops()
   }
 
-  if plan(plain, season, physics) returns gentle and plan(hilly, season, physics) returns steep {
-    is_spared = left_alone(plain, hilly)
+  Raising { plain, hilly, level, felt_plain, felt_hilly } = raising
+  if plan(plain, felt_plain, season, physics) returns gentle
+      and plan(hilly, felt_hilly, season, physics) returns steep {
+    is_spared = raising.spared()
     prove every cell in 0..gentle.size { is_steeper(steep[cell], gentle[cell], is_spared) } by {
       sea_level = row_warmths(plain.latitudes, season, physics)
       here = plain.surface.place(cell)
       if gentle[cell].east_west is :to(next, _) {
         hills_only_take_water(
-          plain.surface,
-          hilly.surface,
-          level,
+          felt_plain,
+          felt_hilly,
+          level * per_meter,
           sea_level,
           physics,
           here,
@@ -62,9 +96,9 @@ proof fn hills_only_steepen_routes(
 
       if gentle[cell].north_south is :to(next, _) {
         hills_only_take_water(
-          plain.surface,
-          hilly.surface,
-          level,
+          felt_plain,
+          felt_hilly,
+          level * per_meter,
           sea_level,
           physics,
           here,
@@ -93,67 +127,66 @@ proof fn drops_leave_the_schedule_alone(
 }
 
 // In each season, the two maps differ only in what their hops drop, and in the warmth of the hills.
-pub spec fn differ_only_in_drops(steep: [Weather], gentle: [Weather], is_spared: [Bool]) -> Bool {
+pub spec fn differ_only_in_drops(
+  steep: [Weather],
+  gentle: [Weather],
+  is_spared: [Bool],
+  is_unraised: [Bool],
+) -> Bool {
   steep.size == gentle.size and every season in 0..gentle.size {
-    is_steeper_weather(steep[season], gentle[season], is_spared)
+    is_steeper_weather(steep[season], gentle[season], is_spared, is_unraised)
   }
 }
 
-spec fn is_steeper_weather(steep: Weather, gentle: Weather, is_spared: [Bool]) -> Bool {
+spec fn is_steeper_weather(
+  steep: Weather,
+  gentle: Weather,
+  is_spared: [Bool],
+  is_unraised: [Bool],
+) -> Bool {
   TwoMaps { steep: steep.routes, gentle: gentle.routes, is_spared }.differ_only_in_drops()
     and steep.schedule == gentle.schedule
-    and every cell, spared in is_spared {
-      if spared { steep.evaporation.get(cell) == gentle.evaporation.get(cell) }
+    and every cell, unraised in is_unraised {
+      if unraised { steep.evaporation.get(cell) == gentle.evaporation.get(cell) }
     }
 }
 
-proof fn hills_only_steepen_a_season(
-  plain: World<Int>,
-  hilly: World<Int>,
-  level: Height,
-  season: Season,
-  physics: Physics,
-) {
-  require is_plain_with_hills(plain, hilly, level), plain.latitudes.size == plain.surface.rows
-  claim if Weather.of(plain, season, physics) returns gentle
-      and Weather.of(hilly, season, physics) returns steep {
-    is_steeper_weather(steep, gentle, left_alone(plain, hilly))
+proof fn hills_only_steepen_a_season(raising: Raising, season: Season, physics: Physics) {
+  require raising.fills_no_hollow()
+  claim if Weather.of(raising.plain, raising.felt_plain, season, physics) returns gentle
+      and Weather.of(raising.hilly, raising.felt_hilly, season, physics) returns steep {
+    is_steeper_weather(steep, gentle, raising.spared(), raising.unraised())
   }
 
-  if Weather.of(plain, season, physics) returns gentle
-      and Weather.of(hilly, season, physics) returns steep {
+  Raising { plain, hilly, felt_plain, felt_hilly, .. } = raising
+  if Weather.of(plain, felt_plain, season, physics) returns gentle
+      and Weather.of(hilly, felt_hilly, season, physics) returns steep {
     winds = prevailing(season.winds, plain.cell_km, plain.wraps, physics.wind_smoothing_km)
-    hills_only_steepen_routes(plain, hilly, level, Season { ..season, winds }, physics)
+    hills_only_steepen_routes(raising, Season { ..season, winds }, physics)
     drops_leave_the_schedule_alone(
       plain.surface,
       hilly.surface,
       winds,
       steep.routes,
       gentle.routes,
-      left_alone(plain, hilly),
+      raising.spared(),
     )
   }
 }
 
-pub proof fn hills_only_steepen_the_year(
-  plain: World<Int>,
-  hilly: World<Int>,
-  level: Height,
-  seasons: [Season],
-  physics: Physics,
-) {
-  require is_plain_with_hills(plain, hilly, level), plain.latitudes.size == plain.surface.rows
-  claim if weathers_of(plain, seasons, physics) returns gentle
-      and weathers_of(hilly, seasons, physics) returns steep {
-    differ_only_in_drops(steep, gentle, left_alone(plain, hilly))
+pub proof fn hills_only_steepen_the_year(raising: Raising, seasons: [Season], physics: Physics) {
+  require raising.fills_no_hollow()
+  claim if weathers_of(raising.plain, raising.felt_plain, seasons, physics) returns gentle
+      and weathers_of(raising.hilly, raising.felt_hilly, seasons, physics) returns steep {
+    differ_only_in_drops(steep, gentle, raising.spared(), raising.unraised())
   }
 
-  if weathers_of(plain, seasons, physics) returns gentle
-      and weathers_of(hilly, seasons, physics) returns steep {
+  if weathers_of(raising.plain, raising.felt_plain, seasons, physics) returns gentle
+      and weathers_of(raising.hilly, raising.felt_hilly, seasons, physics) returns steep {
     prove every number, season in seasons {
-      is_steeper_weather(steep[number], gentle[number], left_alone(plain, hilly))
+      is_steeper_weather(steep[number], gentle[number], raising.spared(), raising.unraised())
     } by {
-      hills_only_steepen_a_season(plain, hilly, level, season, physics)
+      hills_only_steepen_a_season(raising, season, physics)
     }
   }
 }
@@ -166,9 +199,10 @@ pub proof fn seasons_keep_order(
   gentle: [Weather],
   count: Int,
   is_spared: [Bool],
+  is_unraised: [Bool],
 ) {
-  require differ_only_in_drops(steep, gentle, is_spared), is_spared.size == cell_count
-  require every cell in sea { is_spared.get(cell) == true }
+  require differ_only_in_drops(steep, gentle, is_spared, is_unraised), is_spared.size == cell_count
+  require every cell in sea { is_unraised.get(cell) == true }
   claim is_no_wetter(
     flow_from(sea, cell_count, steep, count),
     flow_from(sea, cell_count, gentle, count),
@@ -176,7 +210,7 @@ pub proof fn seasons_keep_order(
   )
 
   if 0 < count <= gentle.size {
-    seasons_keep_order(sea, cell_count, steep, gentle, count - 1, is_spared)
+    seasons_keep_order(sea, cell_count, steep, gentle, count - 1, is_spared, is_unraised)
     (less, more) = (
       flow_from(sea, cell_count, steep, count - 1).aloft,
       flow_from(sea, cell_count, gentle, count - 1).aloft,

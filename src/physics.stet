@@ -1,7 +1,7 @@
 // How warm a place is, how much a sea evaporates, and how much water air drops when it's chilled.
 
 import ./share { Share, Units, part_of, units_per_mm, whole }
-import ./world { Days, Height, Latitude }
+import ./world { Days, Height, Latitude, per_meter }
 
 pub type Celsius = F64 where -200.0 <= it <= 200.0
 pub type Degrees = Int where 1 <= it <= 1000
@@ -42,6 +42,9 @@ pub type SeaLevelWarmth = Int where -200 * per_degree <= it <= 200 * per_degree
 
 pub const per_degree = 10_000
 
+// How far air rises from one felt height to another, in micrometers.
+pub type Climb = Int where 0 <= it <= 200_000 * per_meter
+
 const chill_per_meter = 65  // 6.5 °C a kilometer, as in the standard atmosphere.
 
 // Land and sea are slow to warm, so the warmest latitude only goes this much of the way to the sun.
@@ -73,30 +76,49 @@ internal fn Physics.evaporation(self, warmth: Warmth, days: Days) -> Units {
   (daily_mm * F64(days * units_per_mm)).round().to_int() else panic("evaporation is finite")
 }
 
-// Returns the share of its water that air drops as it goes from one warmth to another. Climbing and
-// moving toward a pole both chill it, so this one rule covers both.
-internal fn Physics.share_dropped(self, before: Warmth, after: Warmth) -> Share {
-  claim (result > 0) == (after < before)
+// Returns the share of its water that air drops as it goes between latitudes of these warmths.
+// Climbing and moving toward a pole both chill it, so this one rule covers both.
+internal fn Physics.share_dropped(
+  self,
+  before: SeaLevelWarmth,
+  after: SeaLevelWarmth,
+  climb: Climb,
+) -> Share {
+  claim (result > 0) == (after * per_meter - chill_per_meter * climb < before * per_meter)
 
-  chill = max(before - after, 0)
-  Share(whole * chill / (chill + @halving_degrees * per_degree))
+  chill = (before - after) * per_meter + chill_per_meter * climb
+  if chill <= 0 { return 0 }
+
+  // Every climb counts, even one of a few micrometers, whose share would round down to nothing.
+  Share(max(i128(whole) * chill / (chill + @halving_degrees * per_degree * per_meter), 1))
 }
 
-// Air that arrives on higher ground drops at least the share that it would on lower ground, and at
-// least as many units. Level ground is the case where `low` is the height that the air came from.
+// Air that climbs further drops at least as large a share, and at least as many units. Level ground
+// is the case where `low` is 0.
 pub proof fn rising_air_never_drops_less(
   physics: Physics,
-  before: Warmth,
-  sea_level: SeaLevelWarmth,
-  low: Height,
-  high: Height,
+  before: SeaLevelWarmth,
+  after: SeaLevelWarmth,
+  low: Climb,
+  high: Climb,
   water: Units,
 ) {
   require low <= high
 
-  spec on_low = physics.share_dropped(before, warmth_at(low, sea_level))
-  spec on_high = physics.share_dropped(before, warmth_at(high, sea_level))
+  spec on_low = physics.share_dropped(before, after, low)
+  spec on_high = physics.share_dropped(before, after, high)
 
   claim on_high >= on_low
   claim part_of(water, on_high) >= part_of(water, on_low)
+
+  by_latitude = (before - after) * per_meter
+  (less, more) = (by_latitude + chill_per_meter * low, by_latitude + chill_per_meter * high)
+  if less > 0 {
+    more_chill_drops_no_less(less, more, physics.halving_degrees * per_degree * per_meter)
+  }
+}
+
+proof fn more_chill_drops_no_less(less: Int, more: Int, halving: Int) {
+  require 0 < less <= more, halving > 0
+  claim whole * less / (less + halving) <= whole * more / (more + halving)
 }

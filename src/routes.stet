@@ -4,7 +4,7 @@
 import ./grid { Grid, Place }
 import ./physics { Physics, SeaLevelWarmth, Warmth, rising_air_never_drops_less, warmth_at }
 import ./share { Share }
-import ./world { Height, Latitude, Season, Surface, Wind, Winds, World }
+import ./world { FeltHeight, Latitude, Season, Wind, Winds, World }
 
 const km_a_day_per_speed = 86.4  // 1 m/s
 
@@ -38,7 +38,13 @@ pub fn row_warmths(
 }
 
 // Returns the route of each cell. The season's winds have to be the prevailing ones.
-pub fn plan<Sea: Owned>(world: World<Sea>, season: Season, physics: Physics) -> List<Route> {
+pub fn plan<Sea: Owned>(
+  world: World<Sea>,
+  felt: Grid<FeltHeight>,
+  season: Season,
+  physics: Physics,
+) -> List<Route> {
+  require felt.columns == world.surface.columns, felt.rows == world.surface.rows
   claim result.size == world.surface.cells.size
 
   // Each hop leads to the cell that the wind blows toward.
@@ -77,8 +83,8 @@ pub fn plan<Sea: Owned>(world: World<Sea>, season: Season, physics: Physics) -> 
       rained: share.from_fraction(raining / (raining + outlasting + leaving)),
       aloft: share.from_fraction(outlasting / (outlasting + leaving)),
       zonal: zonal_share(wind),
-      east_west: hop(world.surface, sea_level, physics, place, east_west),
-      north_south: hop(world.surface, sea_level, physics, place, north_south),
+      east_west: hop(felt, sea_level, physics, place, east_west),
+      north_south: hop(felt, sea_level, physics, place, north_south),
     }
   })
 }
@@ -114,8 +120,8 @@ spec fn leads_to<Sea: Owned>(step: Hop, world: World<Sea>, column: Int, row: Int
   }
 }
 
-fn hop<Sea: Owned>(
-  surface: Grid<Surface<Sea>>,
+fn hop(
+  felt: Grid<FeltHeight>,
   sea_level: [SeaLevelWarmth],
   physics: Physics,
   here: Place,
@@ -123,50 +129,41 @@ fn hop<Sea: Owned>(
 ) -> Hop {
   // Air that climbs drops at least the share that it would if the next cell were level with this
   // one.
-  claim if next is some(there) and surface.at(there).height() >= surface.at(here).height() {
-    level = surface.at(here).height()
+  claim if next is some(there) and felt.at(there) >= felt.at(here) {
     result is :to(_, dropped)
-      and dropped >= physics.share_dropped(
-        warmth_at(level, sea_level[here.row]),
-        warmth_at(level, sea_level[there.row]),
-      )
+      and dropped >= physics.share_dropped(sea_level[here.row], sea_level[there.row], climb: 0)
   }
 
   there = next else return :off_map
-  (height_here, height_there) = (surface.at(here).height(), surface.at(there).height())
+  (before, after) = (sea_level[here.row], sea_level[there.row])
 
   // A descent counts as level ground. If its warming could offset the chill of a colder latitude,
   // air would bring more water over a hill than it does across a plain.
-  lower = min(height_here, height_there)
-  before = warmth_at(lower, sea_level[here.row])
-  after = warmth_at(height_there, sea_level[there.row])
-  proof rising_air_never_drops_less(physics, before, sea_level[there.row], lower, height_there, 0)
-  :to(u32(surface.index(there)), physics.share_dropped(before, after))
+  climb = max(felt.at(there) - felt.at(here), 0)
+  proof rising_air_never_drops_less(physics, before, after, 0, climb, 0)
+  :to(u32(felt.index(there)), physics.share_dropped(before, after, climb))
 }
 
-// Whether `before` can be a cell of a plain at this level, and `after` the same cell once hills are
-// raised. A plain's water is no higher than its land, and stays as it is.
-pub spec fn is_raised_plain(before: Surface<Int>, after: Surface<Int>, level: Height) -> Bool {
-  match before {
-    :land(height) => height == level and after is :land(raised) and raised >= level
-    :sea(_) | :lake(_, _) => before.height() <= level and after == before
-  }
+// Whether `before` can be a felt height on a plain at this level, and `after` the same cell's once
+// hills are raised. Lower water makes a hollow in the plain, which the hills have to leave alone.
+pub spec fn is_felt_as_raised(before: Int, after: Int, level: Int) -> Bool {
+  if before == level { after >= level } else { before < level and after == before }
 }
 
 // With hills on a plain, no hop lets more of its water through, and no hop drops a larger share on
-// a cell that was left alone. So neither a hill's foot nor anything beyond it can gain rain.
+// a cell that's felt as it was. So neither a hill's foot nor anything beyond it can gain rain.
 pub proof fn hills_only_take_water(
-  plain: Grid<Surface<Int>>,
-  hilly: Grid<Surface<Int>>,
-  level: Height,
+  plain: Grid<FeltHeight>,
+  hilly: Grid<FeltHeight>,
+  level: FeltHeight,
   sea_level: [SeaLevelWarmth],
   physics: Physics,
   here: Place,
   there: Place,
 ) {
   require hilly.columns == plain.columns, hilly.rows == plain.rows, sea_level.size == plain.rows
-  require plain.has(here) and is_raised_plain(plain.at(here), hilly.at(here), level)
-  require plain.has(there) and is_raised_plain(plain.at(there), hilly.at(there), level)
+  require plain.has(here) and is_felt_as_raised(plain.at(here), hilly.at(here), level)
+  require plain.has(there) and is_felt_as_raised(plain.at(there), hilly.at(there), level)
 
   claim if hop(plain, sea_level, physics, here, there) returns over_plain {
     if hop(hilly, sea_level, physics, here, there) returns over_hills {
@@ -176,6 +173,9 @@ pub proof fn hills_only_take_water(
         and if hilly.at(there) == plain.at(there) { dropped == usual } else { dropped >= usual }
     }
   }
+
+  (low, high) = (max(plain.at(there) - plain.at(here), 0), max(hilly.at(there) - hilly.at(here), 0))
+  rising_air_never_drops_less(physics, sea_level[here.row], sea_level[there.row], low, high, 0)
 }
 
 // Adds up the speeds at which air enters a place from its four sides.

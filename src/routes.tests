@@ -1,4 +1,5 @@
 import ./grid { Grid }
+import ./relief { felt_heights }
 import ./world { Wind }
 
 // Three cells square, with a hill in the middle. Wind at 1 m/s crosses a cell in a day.
@@ -10,8 +11,15 @@ fn hill(wraps: Bool = false) -> World<Int> {
   World { surface, latitudes: [50.0, 40.0, 30.0], cell_km: 86.4, wraps }
 }
 
+const felt_hill = felt_heights(hill(), smoothing_km: 0.0)
+
 fn routes_in(wind: Wind, wraps: Bool = false) -> List<Route> {
-  plan(hill(wraps), Season { days: 4, winds: :everywhere(wind) }, Physics { days_aloft: 4.0 })
+  plan(
+    hill(wraps),
+    felt_hill,
+    Season { days: 4, winds: :everywhere(wind) },
+    Physics { days_aloft: 4.0 },
+  )
 }
 
 test "water is shared out by the rates of its three fates" {
@@ -57,6 +65,7 @@ test "in a calm, what doesn't fall stays aloft" {
 
 test "it rains more where winds meet" {
   winds = Grid<Wind>.filled_by(3, 3, place => Wind { east: 5.0, north: F64(place.row - 1) })
-  meeting = plan(hill(), Season { days: 4, winds: :by_cell(winds) }, Physics { days_aloft: 4.0 })
+  meeting =
+    plan(hill(), felt_hill, Season { days: 4, winds: :by_cell(winds) }, Physics { days_aloft: 4.0 })
   expect meeting[3].rained > 5 * routes_in(Wind { east: 5.0 })[3].rained
 }

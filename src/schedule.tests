@@ -1,6 +1,7 @@
 import random
 import ./grid { Place }
 import ./physics { Physics }
+import ./relief { felt_heights }
 import ./world { Latitude, Season, Wind, World }
 
 fn schedule_of(winds: Grid<Wind>, wraps: Bool) -> Schedule {
@@ -12,7 +13,8 @@ fn schedule_of(winds: Grid<Wind>, wraps: Bool) -> Schedule {
   }
 
   season = Season { days: 90, winds: :by_cell(winds) }
-  Schedule.of(flat.surface, season.winds, routes.plan(flat, season, Physics {}))
+  felt = felt_heights(flat, smoothing_km: 0.0)
+  Schedule.of(flat.surface, season.winds, routes.plan(flat, felt, season, Physics {}))
 }
 
 // For a map of three columns and two rows.

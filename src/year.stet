@@ -1,6 +1,7 @@
 // Follows each sea's water through the seasons, and keeps the books.
 
 import ./flow { Flow, plus }
+import ./grid { Grid }
 import ./physics { Physics }
 import ./rainfall { Rainfall }
 import ./routes { Route }
@@ -8,21 +9,27 @@ import ./schedule { Schedule }
 import ./share { Units }
 import ./smoothing { prevailing }
 import ./transport { carry, dry }
-import ./world { Season, World }
+import ./world { FeltHeight, Season, World }
 
 // What one season does at each cell. `evaporation` is what the cell gives up if it's water.
 pub data Weather { routes: List<Route>, schedule: Schedule, evaporation: List<Units> }
 
-pub fn Weather.of<Sea: Owned>(world: World<Sea>, season: Season, physics: Physics) -> Weather {
+pub fn Weather.of<Sea: Owned>(
+  world: World<Sea>,
+  felt: Grid<FeltHeight>,
+  season: Season,
+  physics: Physics,
+) -> Weather {
   claim if prevailing(
     season.winds, world.cell_km, world.wraps, physics.wind_smoothing_km,
-  ) returns winds and routes.plan(world, Season { ..season, winds }, physics) returns planned {
+  ) returns winds
+      and routes.plan(world, felt, Season { ..season, winds }, physics) returns planned {
     result.routes == planned
   }
 
   winds = prevailing(season.winds, world.cell_km, world.wraps, physics.wind_smoothing_km)
   warmths = routes.warmths(world, season, physics)
-  planned = routes.plan(world, Season { ..season, winds }, physics)
+  planned = routes.plan(world, felt, Season { ..season, winds }, physics)
   Weather {
     schedule: Schedule.of(world.surface, winds, planned),
     routes: planned,
@@ -32,15 +39,16 @@ pub fn Weather.of<Sea: Owned>(world: World<Sea>, season: Season, physics: Physic
 
 pub fn weathers_of<Sea: Owned>(
   world: World<Sea>,
+  felt: Grid<FeltHeight>,
   seasons: [Season],
   physics: Physics,
 ) -> List<Weather> {
   claim result.size == seasons.size
   claim every number, season in seasons {
-    if Weather.of(world, season, physics) returns weather { result[number] == weather }
+    if Weather.of(world, felt, season, physics) returns weather { result[number] == weather }
   }
 
-  seasons.map(season => Weather.of(world, season, physics))
+  seasons.map(season => Weather.of(world, felt, season, physics))
 }
 
 // Where the water from these cells of sea is when the first `count` seasons are over. Its `rain` is

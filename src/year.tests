@@ -1,5 +1,6 @@
 import random
 import ./grid { Grid }
+import ./relief { felt_heights }
 import ./share { whole }
 import ./world { Latitude, Wind }
 
@@ -46,6 +47,7 @@ test "the schedule goes by the prevailing winds, as the routes do" (seed: u64) {
     winds: prevailing(rough.winds, 100.0, wraps: true, smoothing_km: 200.0),
   }
 
-  expect Weather.of(globe, rough, Physics {})
-    == Weather.of(globe, smooth, Physics { wind_smoothing_km: 0.0 })
+  felt = felt_heights(globe, smoothing_km: 0.0)
+  expect Weather.of(globe, felt, rough, Physics {})
+    == Weather.of(globe, felt, smooth, Physics { wind_smoothing_km: 0.0 })
 }

@@ -1,7 +1,8 @@
-// The heights that the air feels, in meters.
+// The heights that the air feels, in meters, and the year's rain that they bring, in whole units.
 
 import rainshadow {
-  Climate, Grid, Height, HeightSmoothingKm, Kilometers, Latitude, Physics, Place, Surface, World,
+  Climate, Grid, Height, HeightSmoothingKm, Kilometers, Latitude, Physics, Place, Rule, Season,
+  Surface, World,
 }
 import random
 import ./maps { at, blowing }
@@ -37,6 +38,13 @@ fn expect_felt(climate: Climate<Int>, places: [Place], meters: [F64]) {
   }
 }
 
+fn is_about(units: Int, expected: Int) -> Bool { 50 * (units - expected).abs() <= expected }
+
+fn expect_rain(climate: Climate<Int>, places: [Place], units: [Int]) {
+  expect places.size == units.size
+  for i, place in places { expect is_about(climate.rain(place), units[i]) }
+}
+
 // 1,500 km of sea, and then 2,000 km of land at 100 m.
 fn high_coast(cell_km: Int) -> World<Int> {
   map_of(3500 / cell_km, 1, F64(cell_km), place => {
@@ -48,6 +56,73 @@ test "a coast is felt as a slope, however finely it's drawn" {
   (cell_km, meters) = each((2, [48.0, 52.0]), (10, [40.0, 60.0]), (50, [0.0, 100.0]))
   shore = [at(1500 / cell_km - 1), at(1500 / cell_km)]
   expect_felt(year_of(high_coast(cell_km)), shore, meters)
+}
+
+test "a coast gets much the same rain, however finely it's drawn" {
+  expect_rain(year_of(high_coast(2)), [at(749), at(750)], [2_170_615, 2_228_059])
+  expect_rain(year_of(high_coast(10)), [at(149), at(150)], [1_928_614, 2_215_427])
+
+  coarse = year_of(high_coast(50))
+  expect [29, 30].map(column => coarse.rain(at(column))) == [730_606, 2_154_124]
+}
+
+test "with no smoothing, a coast's whole climb rains on one cell" {
+  climate = year_of(high_coast(2), smoothed_over(0.0))
+  expect [749, 750].map(column => climate.rain(at(column))) == [735_856, 37_673_380]
+}
+
+// The rain on the cells 1,900 km from the coast of a plain at 200 m, from the driest to the
+// wettest.
+fn rain_inland(has_bumps: Bool, physics: Physics = Physics {}) -> List<Int> {
+  var x = 1
+  world = map_of(1750, 40, 2.0, place => {
+    if place.column < 750 { return sea }
+    x = 48_271 * x % 2_147_483_647
+    :land(if has_bumps { 170 + x % 61 } else { 200 })
+  })
+
+  climate = year_of(world, physics)
+  List<Int>.filled_by(40, row => climate.rain(at(1700, row))).sorted()
+}
+
+test "bumps neither speckle a plain nor dry it" {
+  rain = rain_inland(has_bumps: true)
+  expect is_about(rain.sum() / 40, 308_014)
+  expect is_about(rain[0], 302_909) and is_about(rain[39], 311_563)
+  expect rain_inland(has_bumps: false).all(units => is_about(units, 305_096))
+}
+
+test "with no smoothing, every bump counts" {
+  rain = rain_inland(has_bumps: true, physics: smoothed_over(0.0))
+  expect (rain.sum(), rain[0], rain[39]) == (1_425_903, 3768, 152_673)
+}
+
+test "a gentle slope doesn't rain in stripes" {
+  world = map_of(1150, 1, 2.0, place => if place.column < 750 {
+    sea
+  } else {
+    :land((place.column - 750) / 8)
+  })
+
+  places = [at(948), at(949), at(950), at(951)]
+  expect_rain(year_of(world), places, [656_988, 656_404, 656_337, 655_237])
+
+  striped = year_of(world, smoothed_over(0.0))
+  expect places.map(place => striped.rain(place)) == [616_702, 616_187, 938_247, 614_892]
+}
+
+// The felt slope climbs a third of a millimeter in each cell.
+test "rounding makes no stripes on a gentle slope of tiny cells" {
+  world = map_of(20_000, 1, 0.001, place => if place.column < 8000 {
+    sea
+  } else {
+    :land((place.column - 8000) / 3000)
+  })
+
+  climate = year_of(world, Physics { evaporation_mm: 1000.0, height_smoothing_km: 3.0 })
+  for column in 12_000..13_000 {
+    expect is_about(climate.rain(at(column + 1)), climate.rain(at(column)))
+  }
 }
 
 fn narrow_ridge(height: Height) -> World<Int> {
@@ -64,6 +139,28 @@ test "a narrow ridge is felt as lower and wider" {
   expect_felt(year_of(narrow_ridge(3000)), across_the_ridge, [0.0, 30.0, 1560.0, 1560.0, 0.0])
 }
 
+test "rain begins before a narrow ridge, which still casts a shadow" {
+  (ridge, plain) = (year_of(narrow_ridge(3000)), year_of(narrow_ridge(0)))
+  expect_rain(ridge, across_the_ridge, [689_440, 4_960_041, 18_134_808, 298_687, 290_691])
+  expect plain.rain(at(330)) == ridge.rain(at(330)) and plain.rain(at(360)) == 647_592
+}
+
+test "a narrow ridge is as cold as its own height makes it" {
+  world = narrow_ridge(3000)
+  climate = year_of(world)
+  expect climate.celsius(at(340)) == -3.9638 and climate.celsius(at(331)) == 15.5362
+
+  rules: List<Rule<Char>> = [
+    Rule { biome: '~', on: :water },
+    Rule { biome: '^', celsius: :below(0) },
+    Rule { biome: 'T' },
+  ]
+
+  biomes = climate.biomes(rules)
+  expect places_of(world).filter(place => biomes.at(place) == '^')
+    == List.filled_by(8, step => at(340 + step))
+}
+
 fn two_peaks(columns: Int = 5, wraps: Bool = false) -> World<Int> {
   cells: List<Surface<Int>> = [sea, :land(0), :land(1800), :land(0), :land(720)]
   World { ..map_of(columns, 1, 20.0, place => cells[place.column]), wraps }
@@ -73,30 +170,35 @@ test "nearer cells weigh more, and only those on the map count" {
   world = two_peaks()
   (climate, places) = (year_of(world), places_of(world))
   expect_felt(climate, places, [300.0, 450.0, 680.0, 630.0, 660.0])
+  expect_rain(climate, places, [13_100, 108_911, 144_735, 10_910, 27_616])
 }
 
 test "a cell that's exactly the setting away isn't near" {
   world = two_peaks()
   (climate, places) = (year_of(world, smoothed_over(40.0)), places_of(world))
   expect_felt(climate, places, [0.0, 450.0, 900.0, 630.0, 480.0])
+  expect_rain(climate, places, [13_100, 269_445, 223_608, 8947, 8873])
 }
 
 test "a setting of no more than a cell's side leaves the heights as they're given" {
   world = two_peaks()
   (climate, places) = (year_of(world, smoothed_over(each(20.0, 0.0))), places_of(world))
   expect places.map(place => climate.felt_height(place)) == [0.0, 0.0, 1800.0, 0.0, 720.0]
+  expect places.map(place => climate.rain(place)) == [13_100, 12_992, 695_855, 7178, 211_904]
 }
 
 test "on a map that wraps, heights are felt across the edge" {
   world = two_peaks(wraps: true)
   (climate, places) = (year_of(world), places_of(world))
   expect_felt(climate, places, [360.0, 480.0, 680.0, 560.0, 440.0])
+  expect_rain(climate, places, [81_419, 563_557, 810_489, 69_465, 68_890])
 }
 
 test "a cell that's near both ways around counts once" {
   world = two_peaks(columns: 4, wraps: true)
   (climate, places) = (year_of(world, smoothed_over(100.0)), places_of(world))
   expect_felt(climate, places, [337.5, 450.0, 562.5, 450.0])
+  expect_rain(climate, places, [108_645, 713_612, 674_800, 96_343])
 }
 
 fn mountain_lake() -> World<Int> {
@@ -118,6 +220,22 @@ test "heights are felt across rows and columns, from land and water alike" {
   expect_felt(year_of(world), places_of(world), ninths.map(count => F64(count) / 9.0))
 }
 
+test "climbs go by felt heights in any wind, and evaporation by a lake's own height" {
+  world = mountain_lake()
+  climate = Climate.new(world, [
+    Season { ..blowing(east: 4.0, north: 2.0, days: 200), sun_latitude: 15.0 },
+    Season { ..blowing(east: -1.0, north: -3.0, days: 165), sun_latitude: -15.0 },
+  ])
+
+  units = [2375, 44_432, 100_523, 26_703, 80_720, 106_844, 29_287, 52_973, 11_175]
+  expect_rain(climate, places_of(world), units)
+  expect climate.budget().evaporated == 2_543_966
+
+  sources = climate.seas_watering(at(2, 0))
+  expect sources.map(source => source.sea) == [1, 0]
+  expect is_about(sources[0].rain, 55_536) and is_about(sources[1].rain, 44_986)
+}
+
 fn level_shore(level: Height, cell_km: Kilometers) -> World<Int> {
   map_of(30, 7, cell_km, place => if place.column < 10 { :lake(0, level) } else { :land(level) })
 }
@@ -125,7 +243,12 @@ fn level_shore(level: Height, cell_km: Kilometers) -> World<Int> {
 fn expect_level(level: Height, cell_km: Kilometers, physics: Physics) {
   world = level_shore(level, cell_km)
   climate = year_of(world, physics)
-  for place in places_of(world) { expect climate.felt_height(place) == F64(level) }
+  unsmoothed = year_of(world, Physics { ..physics, height_smoothing_km: 0.0 })
+  expect climate.budget() == unsmoothed.budget()
+  for place in places_of(world) {
+    expect climate.felt_height(place) == F64(level)
+    expect climate.rain(place) == unsmoothed.rain(place)
+  }
 }
 
 test "smoothing leaves a map that's all at one height exactly as it is" {

@@ -1,10 +1,11 @@
-// Raises hills on generated plains, and compares the rest of each plain with what it was. No unit
-// of rain may be added, even where the wind goes around a loop.
+// Raises hills on generated plains, and compares the land beyond their reach with what it was. No
+// unit of rain may be added, even where the wind goes around a loop.
 
 import rainshadow {
   Climate, Days, Grid, Height, Kilometers, Latitude, Physics, Place, Season, Surface, Wind, World,
 }
 import random
+import ./model { Scene }
 
 type Side = Int where 1 <= it <= 4
 type SeaName = Int where 0 <= it <= 1
@@ -40,15 +41,38 @@ fn expect_no_wetter(
   cell_km: Kilometers,
   wraps: Bool,
 ) {
-  level = Climate.new(landscape.world(has_hills: false, cell_km, wraps), seasons, physics)
-  hilly = Climate.new(landscape.world(has_hills: true, cell_km, wraps), seasons, physics)
-  for place in Grid<Place>.filled_by(landscape.columns, landscape.rows, place => place).cells {
-    if landscape.features[place.row][place.column] is :plain {
-      for season in 0..seasons.size {
-        expect hilly.rain(place, season) <= level.rain(place, season)
+  world = landscape.world(has_hills: false, cell_km, wraps)
+  hilly = landscape.world(has_hills: true, cell_km, wraps)
+  for height_smoothing_km in [0.0, physics.height_smoothing_km] {
+    plain = Scene { world, seasons, physics: Physics { ..physics, height_smoothing_km } }
+    expect_no_wetter_beyond_reach(plain, hilly, landscape.level)
+  }
+}
+
+fn expect_no_wetter_beyond_reach(plain: Scene, hilly: World<Int>, level: Height) {
+  surface = plain.world.surface
+  places = List.filled_by(surface.cells.size, cell => surface.place(cell))
+  hills = places.filter(place => hilly.surface.at(place) != surface.at(place))
+  low_water = places.filter(place => surface.at(place).height() < level)
+  if places.any(
+    place => is_near_any(plain, place, hills) and is_near_any(plain, place, low_water)
+  ) {
+    return
+  }
+
+  before = Climate.new(plain.world, plain.seasons, plain.physics)
+  after = Climate.new(hilly, plain.seasons, plain.physics)
+  for place in places {
+    if surface.at(place) is :land(_) and not is_near_any(plain, place, hills) {
+      for season in 0..plain.seasons.size {
+        expect after.rain(place, season) <= before.rain(place, season)
       }
     }
   }
+}
+
+fn is_near_any(scene: Scene, place: Place, others: [Place]) -> Bool {
+  others.any(other => scene.is_near(place, other, scene.physics.height_smoothing_km))
 }
 
 test "hills never make a plain wetter in steady winds, at any scale" (
@@ -71,7 +95,8 @@ test "hills never make a plain wetter in winds that turn and loop" (
 ) {
   var rng = random.new(seed)
   landscape = rolling_landscape(edit rng)
-  seasons = List.filled_by(1 + rng.below(3), _ => gusty_season(landscape, edit rng))
+  seasons =
+    List.filled_by(1 + rng.below(3), _ => gusty_season(landscape.columns, landscape.rows, edit rng))
   for wind_smoothing_km in [0.0, 300.0, 500.0, 1000.0] {
     physics = Physics { ..(other_physics else Physics {}), wind_smoothing_km }
     expect_no_wetter(landscape, seasons, physics, 200.0, wraps)
@@ -82,9 +107,63 @@ test "hills never make a plain wetter in winds that turn and loop" (
 test "rounding adds no unit to a plain, even in a loop" (seed: u64) {
   var rng = random.new(seed)
   landscape = rolling_landscape(edit rng)
-  seasons = List.filled_by(3, _ => gusty_season(landscape, edit rng))
+  seasons = List.filled_by(3, _ => gusty_season(landscape.columns, landscape.rows, edit rng))
   physics = Physics { evaporation_mm: 0.002, days_aloft: F64(1 + rng.below(100)) }
   expect_no_wetter(landscape, seasons, physics, 200.0, wraps: true)
+}
+
+// The lower sea is in the first two columns, and the hills come as close to it as the promise
+// allows. Lakes that are level with the plain may be anywhere.
+test "smoothed hills never water the land beyond their reach" (seed: u64, wraps: Bool) {
+  var rng = random.new(seed)
+  (n, level, highest) = (2 + rng.below(3), 1 + rng.below(1000), 10.pow(rng.below(4)))
+  (columns, rows) = (4 * n + rng.below(4), 1 + rng.below(8))
+  surface = Grid<Surface<Int>>.filled_by(columns, rows, place => {
+    if place.column < 2 {
+      :sea(0)
+    } else if rng.chance(0.1) {
+      :lake(1, level)
+    } else {
+      :land(level)
+    }
+  })
+
+  raised = Grid<Surface<Int>>.filled_by(columns, rows, place => {
+    can_rise = 2 * n <= place.column <= columns + 1 - 2 * n and surface.at(place) is :land(_)
+    if can_rise and rng.chance(0.3) {
+      :land(level + 1 + rng.below(highest))
+    } else {
+      surface.at(place)
+    }
+  })
+
+  latitudes = rainshadow.latitudes_between(40.0, 35.0 + 10.0 * rng.float(), rows)
+  world = World { surface, latitudes, cell_km: 100.0, wraps }
+  seasons = List.filled_by(2, _ => gusty_season(columns, rows, edit rng))
+  physics = Physics { height_smoothing_km: 100.0 * F64(n) }
+  expect_no_wetter_beyond_reach(
+    Scene { world, seasons, physics },
+    World { ..world, surface: raised },
+    level,
+  )
+}
+
+// This is why the promise leaves out hills that share a neighbor with lower water.
+test "a hill beside lower water can fill its felt hollow, and let more water through" {
+  far_rain = [1000, 1500].map(shore => {
+    surface = Grid<Surface<Int>>.filled_by(12, 1, place => match place.column {
+      0..=2 => :lake(0, 1000)
+      5 | 7 => :land(shore)
+      6 => :sea(1)
+      else => :land(1000)
+    })
+
+    seasons = [Season { days: 365, winds: :everywhere(Wind { east: 7.0 }) }]
+    Climate.new(World { surface, latitudes: [40.0], cell_km: 25.0 }, seasons)
+      .rain(Place { column: 11, row: 0 })
+  })
+
+  expect far_rain[1] > far_rain[0]
 }
 
 // Generated values lean toward the ends of their ranges, where seas freeze or the first hill takes
@@ -113,8 +192,8 @@ fn rolling_landscape(edit rng: random.Rng) -> Landscape {
 }
 
 // The speeds and lengths are modest, since a fast loop of wind takes long to run dry.
-fn gusty_season(landscape: Landscape, edit rng: random.Rng) -> Season {
-  winds = Grid<Wind>.filled_by(landscape.columns, landscape.rows, _ => {
+fn gusty_season(columns: Int, rows: Int, edit rng: random.Rng) -> Season {
+  winds = Grid<Wind>.filled_by(columns, rows, _ => {
     Wind { east: F64(3 * rng.below(7) - 9), north: F64(3 * rng.below(7) - 9) }
   })
 

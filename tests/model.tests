@@ -49,7 +49,7 @@ fn Scene.apart(self, here: Place, there: Place) -> [Int; 2] {
   [columns, (here.row - there.row).abs()]
 }
 
-fn Scene.is_near(self, here: Place, there: Place, smoothing_km: F64) -> Bool {
+pub fn Scene.is_near(self, here: Place, there: Place, smoothing_km: F64) -> Bool {
   here == there or @apart(here, there).all(cells => F64(cells) * @world.cell_km < smoothing_km)
 }
 
@@ -109,7 +109,7 @@ data Model {
   blown_off: F64 = 0.0,
 }
 
-fn follow(scene: Scene, sea: Int) -> Model {
+fn follow(scene: Scene, felt_km: [F64], sea: Int) -> Model {
   no_water = List.filled(scene.cell_count(), 0.0)
   var model = Model { moving: no_water, aloft: no_water }
   for number, season in scene.seasons {
@@ -126,7 +126,7 @@ fn follow(scene: Scene, sea: Int) -> Model {
 
     while model.moving.any(mm => mm > 0.001) {
       for cell, mm in replace(edit model.moving, no_water) {
-        if mm > 0.0 { model.spread(scene, number, celsius, cell, mm) }
+        if mm > 0.0 { model.spread(scene, number, celsius, felt_km, cell, mm) }
       }
     }
   }
@@ -134,7 +134,15 @@ fn follow(scene: Scene, sea: Int) -> Model {
   model
 }
 
-fn Model.spread(edit self, scene: Scene, number: Size, celsius: [F64], cell: Int, mm: F64) {
+fn Model.spread(
+  edit self,
+  scene: Scene,
+  number: Size,
+  celsius: [F64],
+  felt_km: [F64],
+  cell: Int,
+  mm: F64,
+) {
   season = scene.seasons[number]
   (east, north) = wind(season, cell)
   leaving = east.abs() + north.abs()
@@ -158,8 +166,10 @@ fn Model.spread(edit self, scene: Scene, number: Size, celsius: [F64], cell: Int
     sent = per_speed * speed.abs()
     if downwind is some(next) {
       // What the air gains by going downhill doesn't count.
-      descent = max(scene.km_high(cell) - scene.km_high(next), 0.0)
-      chill = max(celsius[cell] - celsius[next] + 6.5 * descent, 0.0)
+      climb = max(felt_km[next] - felt_km[cell], 0.0)
+      by_latitude =
+        celsius[cell] - celsius[next] + 6.5 * (scene.km_high(cell) - scene.km_high(next))
+      chill = max(by_latitude + 6.5 * climb, 0.0)
       kept = sent / (1.0 + chill / F64(scene.physics.halving_degrees))
       @rain[number][next] += sent - kept
       @moving[next] += kept
@@ -176,7 +186,9 @@ pub fn compare(given: Scene) {
   felt_km = scene.felt_km()
   var models = Map<Int, Model>()
   for cell in 0..scene.cell_count() {
-    if scene.sea(cell) is some(sea) and not models.has(sea) { models[sea] = follow(scene, sea) }
+    if scene.sea(cell) is some(sea) and not models.has(sea) {
+      models[sea] = follow(scene, felt_km, sea)
+    }
   }
 
   evaporated = models.values().sum(model => model.evaporated)

@@ -139,11 +139,12 @@ fn random_scene(columns: Int, rows: Int, edit rng: random.Rng) -> Scene {
   Scene { world, seasons, physics }
 }
 
-// Compares a scene with its winds as they're given, and then smoothed over up to 8 cells each way.
-// Half of those settings end exactly on a cell's center.
+// Compares a scene with its winds and heights as they're given, and then each smoothed over up to 8
+// cells each way. Half of those settings end exactly on a cell's center.
 fn compare_rough_and_smooth(take scene: Scene, edit rng: random.Rng) {
-  for half_cells in [0, 2 + rng.below(15)] {
-    scene.physics.wind_smoothing_km = F64(half_cells) / 2.0 * scene.world.cell_km
+  for (for_winds, for_heights) in [(0, 0), (2 + rng.below(15), rng.below(17))] {
+    scene.physics.wind_smoothing_km = F64(for_winds) / 2.0 * scene.world.cell_km
+    scene.physics.height_smoothing_km = min(F64(for_heights) / 2.0 * scene.world.cell_km, 1000.0)
     model.compare(scene)
   }
 }
