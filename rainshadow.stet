@@ -8,9 +8,10 @@ part proofs/plains, proofs/steady_winds
 import ./src/biomes { is_missing, is_tidy, suits }
 import ./src/grid
 import ./src/hills { Raising, is_plain_with_hills }
+import ./src/hollows { hills_keep_from_low_water, is_near_a_hill }
 import ./src/physics { Warmth, per_degree }
 import ./src/rainfall { Rainfall, added }
-import ./src/relief { felt_heights }
+import ./src/relief { felt_heights, reach_on }
 import ./src/routes
 import ./src/seas { are_the_seas, cells_of, find_seas }
 import ./src/share

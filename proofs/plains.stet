@@ -2,8 +2,8 @@
 
 part of rainshadow
 
-// A cell of a level plain that's felt as it was gets no more rain for the hills that were raised on
-// the plain, in any season or in the whole year.
+// A cell of a level plain that's near no hill gets no more rain for the hills that were raised, in
+// any season or in the whole year, so long as no cell is near both a hill and lower water.
 pub proof fn hills_never_water_a_plain(
   plain: World<Int>,
   hilly: World<Int>,
@@ -13,17 +13,14 @@ pub proof fn hills_never_water_a_plain(
   place: Place,
   season: Size?,
 ) {
-  require is_plain_with_hills(plain, hilly, level), plain.surface.has(place)
+  spec reach = reach_on(plain, physics.height_smoothing_km)
+
+  require is_plain_with_hills(plain, hilly, level)
+  require hills_keep_from_low_water(plain, hilly, level, reach)
+  require plain.surface.has(place), not is_near_a_hill(place, plain, hilly, reach)
+
   claim if Climate.new(plain, seasons, physics) returns before
-      and Climate.new(hilly, seasons, physics) returns after
-      and Raising {
-        plain,
-        hilly,
-        level,
-        felt_plain: before.felt,
-        felt_hilly: after.felt,
-      }.fills_no_hollow()
-      and after.felt.at(place) == before.felt.at(place) {
+      and Climate.new(hilly, seasons, physics) returns after {
     if before.rain(place, season) returns usual and after.rain(place, season) returns now {
       now <= usual
     }
@@ -32,7 +29,7 @@ pub proof fn hills_never_water_a_plain(
   if Climate.new(plain, seasons, physics) returns before
       and Climate.new(hilly, seasons, physics) returns after {
     raising = Raising { plain, hilly, level, felt_plain: before.felt, felt_hilly: after.felt }
-    if not raising.fills_no_hollow() or after.felt.at(place) != before.felt.at(place) { return }
+    hollows.distant_hills_fill_no_hollow(raising, reach, place)
 
     // Both maps have the same seas, and no sea sends more to this cell in any season.
     (cells, cell) = (plain.surface.cells, plain.surface.index(place))
@@ -63,4 +60,26 @@ pub proof fn hills_never_water_a_plain(
       rainfall.less_from_each_sea_is_less_rain(less, more, cell)
     }
   }
+}
+
+// With no smoothing, that's every cell that was left alone, wherever the hills are.
+pub proof fn unsmoothed_hills_never_water_a_plain(
+  plain: World<Int>,
+  hilly: World<Int>,
+  level: Height,
+  seasons: [Season],
+  physics: Physics,
+  place: Place,
+  season: Size?,
+) {
+  require is_plain_with_hills(plain, hilly, level), physics.height_smoothing_km <= plain.cell_km
+  require plain.surface.has(place), hilly.surface.at(place) == plain.surface.at(place)
+  claim if Climate.new(plain, seasons, physics) returns before
+      and Climate.new(hilly, seasons, physics) returns after {
+    if before.rain(place, season) returns usual and after.rain(place, season) returns now {
+      now <= usual
+    }
+  }
+
+  hills_never_water_a_plain(plain, hilly, level, seasons, physics, place, season)
 }
