@@ -61,8 +61,6 @@ pub proof fn distant_hills_fill_no_hollow(raising: Raising, reach: Reach, place:
   } by {
     here = plain.surface.place(cell)
     one_cell_feels_the_hills(plain, hilly, level, reach, here)
-    prove raising.felt_plain.at(here) == before
-      and raising.felt_hilly.at(here) == raising.felt_hilly.cells[cell]
   }
 }
 
