@@ -1,5 +1,5 @@
 // Proves that hills on a level plain change only what its hops drop, and so leave no more of any
-// sea's water on the rest of it. proofs/plains.stet adds the seas up.
+// sea's water on the cells that are felt as they were. proofs/plains.stet adds the seas up.
 
 import ./drier { TwoMaps, carrying_keeps_order, is_no_wetter, is_steeper }
 import ./flow { Flow }
