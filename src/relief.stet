@@ -1,6 +1,6 @@
 // Averages the heights that a mapmaker gives into the felt heights, which the air climbs.
 
-import ./grid { Extent, Grid, Place }
+import ./grid { Grid, Place }
 import ./means { Ramp, Reach, Window, grid_mean, line_mean, row_means, row_of }
 import ./physics { HeightSmoothingKm }
 import ./smoothing { reach_of }
