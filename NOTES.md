@@ -1,5 +1,8 @@
 # Notes
 
+## Open question
+- Should the report of missing climates give their driest months? It doesn't, since a new field in `Conditions` or `MissingClimates` would stop old programs that take those apart from compiling. You can ask the climate about any cell that's reported.
+
 ## Rules that must always hold
 1. No water appears or vanishes: the whole units that evaporated equal those rained out, still aloft and blown off the map, and none of those is negative.
 2. Rising air never drops a smaller share of its water than it would over level ground. Climbs go by felt heights.
@@ -10,11 +13,14 @@
 7. A wind given by cell that's the same in every cell gives exactly the answers of that wind given everywhere, whatever `wind_smoothing_km` is.
 8. The air never meets a cliff. Apart from rounding, the felt heights of two cells that share a side differ by no more than the map's highest height minus its lowest, divided by n. That's the fewest cells, from 1 up, whose sides come to `height_smoothing_km`.
 9. A felt height is rounded by a centimeter at most. Where all the near cells have one height, it's exactly that.
+10. No season gives a place less rain for each 30 days than its driest month.
 
 ## Other rules
 - Water cells have biomes too, and need a row of their own in the table. A table with no row for water has them reported as missing.
 - Air from beyond the map is dry, and so is the air at the year's start.
-- A biome goes by the whole year's rain and mean warmth, so a table can't tell a monsoon from steady rain.
+- A biome goes by the year's rain, its mean warmth and its driest month. That's the least rain that any season, however short, gives for each 30 days, rounded down to whole millimeters.
+- A missing climate's cells are listed under their cover, warmth and rain, so missing climates that differ only in their driest month share an entry. A cell that some row fits is never listed, even if it has the same three.
+- Asking a row whether it fits, without giving a driest month, panics if the row has a band for one.
 - Cells with the same sea's name are one sea, even if they don't touch.
 - Seas that sent a place equal amounts are listed in the order that they first appear on the map, reading from the northwest. Missing climates and their cells are in that order too.
 - Every cell has the same area, whatever its latitude, and the north and south edges never join.
