@@ -68,8 +68,10 @@ pub type Climate<Sea: Owned> {
   felt: Grid<FeltHeight>,
   seas: List<Sea>,
   year: Year,
+  season_days: List<Days>,
 }
   claim has_no_repeats(@seas)
+  claim @season_days.size == @year.seasons.size and @season_days.size > 0
 
 // `mean_warmth` is over the year, and is rounded down.
 type Site { cover: Cover, mean_warmth: Warmth }
@@ -85,6 +87,10 @@ pub fn Climate.new<Sea: Owned + Key + Copy>(
   claim if succeeds { are_the_seas(result.seas, world.surface.cells) }
   claim if succeeds {
     result.year.has_shape(seasons.size, world.surface.cells.size, result.seas.size)
+  }
+
+  claim if succeeds {
+    every number, season in seasons { result.season_days[number] == season.days }
   }
 
   claim if succeeds and felt_heights(world, physics.height_smoothing_km) returns heights {
@@ -126,6 +132,7 @@ pub fn Climate.new<Sea: Owned + Key + Copy>(
     felt,
     seas: cells_by_sea.keys(),
     year: Year.new(world.surface.cells.size, weathers, cells_by_sea.values()),
+    season_days: seasons.map(season => season.days),
   }
 }
 
@@ -140,6 +147,26 @@ pub fn Climate.rain(self, place: Place, season: Size? = none) -> Units {
 
 pub fn Climate.rain_mm(self, place: Place, season: Size? = none) -> F64 {
   F64(@rain(place, season)) / F64(units_per_mm)
+}
+
+const days_per_month = 30
+
+// The least rain that any season gives for each 30 days, rounded down to whole millimeters.
+pub fn Climate.driest_month_mm(self, place: Place) -> Int {
+  // No season is drier than that, and some season falls short of a millimeter more.
+  claim every season, days in @season_days { result * 1000 * days <= @rain(place, season) * 30 }
+  claim any season, days in @season_days { @rain(place, season) * 30 < (result + 1) * 1000 * days }
+
+  cell = @sites.index(place)
+  var driest = @monthly_mm(cell, 0)
+  for season in 1..@season_days.size { driest = min(driest, @monthly_mm(cell, season)) }
+
+  driest
+}
+
+fn Climate.monthly_mm(self, cell: Size, season: Size) -> Int {
+  units = @year.seasons[season].by_cell[cell]
+  units.mul_div(days_per_month, @season_days[season] * units_per_mm, :floor) else never
 }
 
 // The year's mean warmth, in which each season counts for its number of days.

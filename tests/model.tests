@@ -205,6 +205,7 @@ pub fn compare(given: Scene) {
 
     rained += climate.rain(place)
     compare_conditions(scene, cell, climate, place)
+    expect climate.driest_month_mm(place) == driest_month_mm(scene.seasons, climate, place)
     for season in 0..scene.seasons.size {
       sources = climate.seas_watering(place, season)
       expect sources.sum(source => source.rain) == climate.rain(place, season)
@@ -241,6 +242,15 @@ fn compare_conditions(scene: Scene, cell: Int, climate: Climate<Int>, place: Pla
     celsius: try climate.celsius(place).floor().to_int(),
     rain_mm: try climate.rain_mm(place).floor().to_int(),
   }
+}
+
+// This starts from the package's whole units, so it has to agree exactly.
+pub fn driest_month_mm(seasons: [Season], climate: Climate<Int>, place: Place) -> Int {
+  months = List.filled_by(seasons.size, season => {
+    Int(i128(climate.rain(place, season)) * 30 / seasons[season].days / 1000)
+  })
+
+  months.sorted()[0]
 }
 
 fn sent_by(sea: Int, sources: [Source<Int>]) -> Int {

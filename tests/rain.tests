@@ -84,7 +84,7 @@ test "a chill of `halving_degrees` takes half of the air's water" {
   expect over_plain > 100_000 and (F64(over_ridge) - kept * F64(over_plain)).abs() <= 1.0
 }
 
-fn panics(ask: concurrent fn() -> Int) -> Bool {
+pub fn panics(ask: concurrent fn() -> Int) -> Bool {
   sim.allow_panics(1)
   _ = tasks.isolated(() => ask()) catch _ { return true }
   false
@@ -96,6 +96,7 @@ test "a place that's off the map is never answered for" {
   expect panics(() => climate.rain(outside))
   expect panics(() => climate.conditions(outside).celsius)
   expect panics(() => climate.seas_watering(outside).size)
+  expect panics(() => climate.driest_month_mm(outside))
   expect panics(() => climate.felt_height(outside).to_fixed(0).size)
 }
 

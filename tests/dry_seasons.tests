@@ -1,0 +1,87 @@
+// A place's driest month, in whole millimeters.
+
+import rainshadow { Climate, Grid, Physics, Season, Surface, World }
+import ./maps { at, blowing, drawn }
+import ./model
+import ./rain { panics }
+
+// Columns 10 to 17 are land at sea level, between two seas.
+fn isthmus(seasons: [Season]) -> Climate<Int> {
+  surface = Grid<Surface<Int>>.filled_by(28, 1, place => match place.column {
+    0..=9 => :sea(0)
+    10..=17 => :land(0)
+    else => :sea(1)
+  })
+
+  Climate.new(World { surface, latitudes: [10.0], cell_km: 200.0 }, seasons)
+}
+
+fn monsoon() -> Climate<Int> {
+  isthmus([blowing(east: 6.0, days: 300), blowing(east: -9.0, days: 65)])
+}
+
+fn three_seasons() -> Climate<Int> {
+  isthmus([
+    blowing(east: 8.0, days: 120),
+    blowing(east: 2.0, days: 120),
+    blowing(east: -4.0, days: 125),
+  ])
+}
+
+fn driest_months(climate: Climate<Int>, first: Int = 10, last: Int = 17) -> List<Int> {
+  List.filled_by(last - first + 1, i => climate.driest_month_mm(at(first + i)))
+}
+
+test "the season with the least rain in all needn't be the driest" {
+  climate = monsoon()
+  expect driest_months(climate) == [53, 56, 60, 64, 68, 63, 58, 52]
+  expect climate.rain(at(17), season: 0) == 529_206
+  expect climate.rain(at(17), season: 1) == 178_203
+}
+
+test "a driest month is rounded down, on land and water alike" {
+  climate = three_seasons()
+  expect driest_months(climate, 9, 18) == [65, 47, 53, 60, 61, 47, 37, 28, 22, 59]
+
+  // That's just short of 61 mm for each 30 days.
+  expect climate.rain(at(12), season: 2) == 254_144
+}
+
+test "a lone season is scaled to 30 days, even if it's shorter" {
+  (days, units, mm) = each((365, 1_238_238, 101), (7, 18_180, 77))
+  climate = isthmus([blowing(east: 6.0, days: days)])
+  expect climate.rain(at(10)) == units
+  expect climate.driest_month_mm(at(10)) == mm
+  expect panics(() => climate.driest_month_mm(at(28)))
+}
+
+test "a season of one day counts" {
+  (calm, windy) = (blowing(days: 1), blowing(east: 6.0, days: 364))
+  expect driest_months(isthmus([calm, windy]), 9, 17) == [37, 0, 0, 0, 0, 0, 0, 0, 0]
+
+  // What's aloft when the wind drops falls in the calm.
+  expect driest_months(isthmus([windy, calm])) == [81, 74, 67, 61, 56, 51, 46, 42]
+}
+
+test "a driest month of exactly 60 mm is 60, and a unit less is 59" {
+  // In a calm, half of what the sea gives up in four days falls back on it.
+  (evaporation_mm, units, mm) = each((4.0, 8000, 60), (3.9995, 7999, 59))
+  physics = Physics { equator_celsius: 25.0, pole_celsius: 25.0, evaporation_mm }
+  climate = Climate.new(drawn(["s"]), [blowing(days: 4)], physics)
+  expect climate.rain(at(0)) == units
+  expect climate.driest_month_mm(at(0)) == mm
+}
+
+test "rain that's too much to multiply by 30 in an Int still has a driest month" {
+  // A long, steaming lake drops nearly all of its water on one cliff.
+  shore = 20_000
+  surface = Grid<Surface<Int>>.filled_by(shore + 1, 1, place => {
+    if place.column < shore { :lake(0, -100_000) } else { :land(100_000) }
+  })
+
+  seasons = [blowing(east: 1000.0, days: 1_000_000)]
+  physics = Physics { evaporation_mm: 1000.0, height_smoothing_km: 0.0 }
+  climate = Climate.new(World { surface, latitudes: [0.0], cell_km: 0.001 }, seasons, physics)
+  expect climate.rain(at(shore)) > Int.max_value() / 30
+  expect climate.driest_month_mm(at(shore)) == model.driest_month_mm(seasons, climate, at(shore))
+}
