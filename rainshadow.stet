@@ -5,7 +5,7 @@ pub module
 
 part proofs/plains, proofs/steady_winds
 
-import ./src/biomes { is_missing, is_tidy, suits }
+import ./src/biomes { Profile, is_missing, is_tidy, suits }
 import ./src/grid
 import ./src/hills { Raising, is_plain_with_hills }
 import ./src/hollows { hills_keep_from_low_water, is_near_a_hill }
@@ -177,7 +177,7 @@ pub fn Climate.celsius(self, place: Place) -> F64 {
 // The height that the air feels, in meters. It's a weighted mean of the heights near the place.
 pub fn Climate.felt_height(self, place: Place) -> F64 { F64(@felt.at(place)) / F64(per_meter) }
 
-// Returns what a table of biomes is matched against.
+// Returns what a table of biomes is matched against, apart from the driest month.
 pub fn Climate.conditions(self, place: Place) -> Conditions {
   // Both numbers are rounded down.
   claim if @rain(place) returns units {
@@ -195,25 +195,32 @@ pub fn Climate.conditions(self, place: Place) -> Conditions {
   }
 }
 
+fn Climate.profile(self, place: Place) -> Profile {
+  claim if @conditions(place) returns conditions { result.conditions == conditions }
+  claim if @driest_month_mm(place) returns mm { result.driest_month_mm == mm }
+
+  Profile { conditions: @conditions(place), driest_month_mm: @driest_month_mm(place) }
+}
+
 // Gives each cell the biome of the first rule that fits it, or fails with the cells that none fits.
 pub fn Climate.biomes<Sea: Owned, Biome: Owned + Copy>(self, rules: [Rule<Biome>]) -> Grid<Biome>
     fails MissingClimates {
   claim if succeeds {
     result.columns == @sites.columns and result.rows == @sites.rows and every place: Place {
       if @sites.has(place) {
-        conditions = @conditions(place)
-        rules.first_where(rule => suits(rule, conditions)) is some(first)
+        profile = @profile(place)
+        rules.first_where(rule => suits(rule, profile)) is some(first)
           and identical(result.at(place), first.biome)
       }
     }
   }
 
-  // A report has some cell in it. It has each cell that no row fits, under that cell's own climate,
-  // and nothing else.
+  // A report has some cell in it. It has each cell that no row fits, under that cell's own
+  // conditions, and nothing else.
   claim if fails MissingClimates(report) { not report.cells.is_empty() and is_tidy(report.cells) }
   claim if fails MissingClimates(report) {
     every place: Place {
-      if @sites.has(place) and is_missing(@conditions(place), rules) {
+      if @sites.has(place) and is_missing(@profile(place), rules) {
         report.cells.get(@conditions(place)) is some(places) and places.has(place)
       }
     }
@@ -221,14 +228,17 @@ pub fn Climate.biomes<Sea: Owned, Biome: Owned + Copy>(self, rules: [Rule<Biome>
 
   claim if fails MissingClimates(report) {
     every conditions, places in report.cells {
-      is_missing(conditions, rules)
-        and every place in places { @sites.has(place) and @conditions(place) == conditions }
+      every place in places {
+        @sites.has(place)
+          and @conditions(place) == conditions
+          and is_missing(@profile(place), rules)
+      }
     }
   }
 
-  map = Grid<Conditions>.filled_by(@sites.columns, @sites.rows, place => @conditions(place))
+  map = Grid<Profile>.filled_by(@sites.columns, @sites.rows, place => @profile(place))
   prove every place: Place {
-    if @sites.has(place) { map.cells[map.index(place)] == @conditions(place) }
+    if @sites.has(place) { map.cells[map.index(place)] == @profile(place) }
   }
 
   biomes.assign(map, rules)

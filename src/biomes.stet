@@ -4,13 +4,17 @@ import ./grid { Grid, Place }
 
 pub type Cover = land | water
 
-// A cell's climate, as a table sees it. The numbers are the year's mean warmth and total rain. They
-// are rounded down, which never moves one across a Band's bound.
+// A cell's climate over the whole year. The numbers are its mean warmth and total rain. They are
+// rounded down, which never moves one across a Band's bound.
 pub data Conditions { on: Cover, celsius: Int, rain_mm: Int }
 
 pub Conditions is Shown {
   fn text(self) -> Text { "{@on} at {@celsius} °C with {@rain_mm} mm of rain" }
 }
+
+// All that a table sees of a cell. The driest month is kept out of Conditions, because callers
+// build those, compare them and take them apart, and missing climates are grouped by them.
+pub data Profile { conditions: Conditions, driest_month_mm: Int }
 
 // A band includes its lower bound but not its upper one, so bands that share a bound leave no gap.
 pub type Band = all | below(Int) | between(Int, Int) | at_least(Int)
@@ -30,19 +34,30 @@ pub data Rule<Biome: Owned> {
   on: Cover = :land,
   celsius: Band = :all,
   rain_mm: Band = :all,
+  driest_month_mm: Band = :all,
 }
 
-pub fn Rule.fits(self, conditions: Conditions) -> Bool {
-  claim result == suits(self, conditions)
+// The driest month can only be left out if the row allows any.
+pub fn Rule.fits(self, conditions: Conditions, driest_month_mm: Int? = none) -> Bool {
+  require driest_month_mm is not none or @driest_month_mm is :all
+  claim every mm: Int {
+    if driest_month_mm is none or driest_month_mm == mm {
+      result == suits(self, Profile { conditions, driest_month_mm: mm })
+    }
+  }
 
-  @on == conditions.on and @celsius.has(conditions.celsius) and @rain_mm.has(conditions.rain_mm)
+  @on == conditions.on
+    and @celsius.has(conditions.celsius)
+    and @rain_mm.has(conditions.rain_mm)
+    and (driest_month_mm is not some(mm) or @driest_month_mm.has(mm))
 }
 
 // What it means for a row to fit. The claims use this, so that they share no slip with `fits`.
-pub spec fn suits<Biome: Owned>(rule: Rule<Biome>, conditions: Conditions) -> Bool {
-  rule.on == conditions.on
-    and not excludes(rule.celsius, conditions.celsius)
-    and not excludes(rule.rain_mm, conditions.rain_mm)
+pub spec fn suits<Biome: Owned>(rule: Rule<Biome>, profile: Profile) -> Bool {
+  rule.on == profile.conditions.on
+    and not excludes(rule.celsius, profile.conditions.celsius)
+    and not excludes(rule.rain_mm, profile.conditions.rain_mm)
+    and not excludes(rule.driest_month_mm, profile.driest_month_mm)
 }
 
 spec fn excludes(band: Band, value: Int) -> Bool {
@@ -50,11 +65,11 @@ spec fn excludes(band: Band, value: Int) -> Bool {
     or (band is :below(high) | :between(_, high) and value >= high)
 }
 
-pub spec fn is_missing<Biome: Owned>(conditions: Conditions, rules: [Rule<Biome>]) -> Bool {
-  every rule in rules { not suits(rule, conditions) }
+pub spec fn is_missing<Biome: Owned>(profile: Profile, rules: [Rule<Biome>]) -> Bool {
+  every rule in rules { not suits(rule, profile) }
 }
 
-// Each climate that no row fits, with all the cells that have it.
+// The cells that no row fits, each under its own conditions.
 pub data MissingClimates { cells: Map<Conditions, List<Place>> }
 
 // Each climate has some cells, and they're in reading order, so none of them is there twice. The
@@ -92,70 +107,72 @@ pub MissingClimates is Shown {
   }
 }
 
-pub fn assign<Biome: Owned + Copy>(map: Grid<Conditions>, rules: [Rule<Biome>]) -> Grid<Biome>
+pub fn assign<Biome: Owned + Copy>(map: Grid<Profile>, rules: [Rule<Biome>]) -> Grid<Biome>
     fails MissingClimates {
-  claim fails == map.cells.any(conditions => is_missing(conditions, rules))
+  claim fails == map.cells.any(profile => is_missing(profile, rules))
   claim if fails MissingClimates(report) {
     lists_the_gaps(report.cells, map, rules, map.cells.size) and is_tidy(report.cells)
   }
 
   claim if succeeds {
-    result.columns == map.columns
-      and result.rows == map.rows
-      and every cell, conditions in map.cells {
-        rules.first_where(rule => suits(rule, conditions)) is some(first)
-          and identical(result.cells[cell], first.biome)
-      }
+    result.columns == map.columns and result.rows == map.rows and every cell, profile in map.cells {
+      rules.first_where(rule => suits(rule, profile)) is some(first)
+        and identical(result.cells[cell], first.biome)
+    }
   }
 
   gaps = find_gaps(map, rules)
   if not gaps.is_empty() { fail MissingClimates { cells: gaps } }
 
-  map.map(conditions => {
-    first = rules.first_where(rule => rule.fits(conditions)) else panic("the table has no gaps")
+  map.map(Profile { conditions, driest_month_mm } => {
+    first = rules.first_where(rule => rule.fits(conditions, driest_month_mm))
+      else panic("the table has no gaps")
     first.biome
   })
 }
 
-fn is_covered<Biome: Owned>(conditions: Conditions, rules: [Rule<Biome>]) -> Bool {
-  rules.any(rule => rule.fits(conditions))
+fn is_covered<Biome: Owned>(profile: Profile, rules: [Rule<Biome>]) -> Bool {
+  rules.any(rule => rule.fits(profile.conditions, profile.driest_month_mm))
 }
 
 fn find_gaps<Biome: Owned>(
-  map: Grid<Conditions>,
+  map: Grid<Profile>,
   rules: [Rule<Biome>],
 ) -> Map<Conditions, List<Place>> {
   claim lists_the_gaps(result, map, rules, map.cells.size) and is_tidy(result)
-  claim result.is_empty() == map.cells.all(conditions => not is_missing(conditions, rules))
+  claim result.is_empty() == map.cells.all(profile => not is_missing(profile, rules))
 
   var gaps = Map<Conditions, List<Place>>()
-  for cell, conditions in map.cells {
+  for cell, profile in map.cells {
     invariant lists_the_gaps(gaps, map, rules, cell) and is_tidy(gaps)
 
-    if not is_covered(conditions, rules) {
-      gaps.get_or_insert(conditions, []).push(map.place(cell))
+    if not is_covered(profile, rules) {
+      gaps.get_or_insert(profile.conditions, []).push(map.place(cell))
     }
   }
 
   gaps
 }
 
-// Each of the first `count` cells that no row fits is listed under its climate, and each place
-// that's listed is one of those cells, and has that climate.
+// Each of the first `count` cells that no row fits is listed under its conditions, and each place
+// that's listed is one of those cells, and has those conditions.
 spec fn lists_the_gaps<Biome: Owned>(
   gaps: Map<Conditions, List<Place>>,
-  map: Grid<Conditions>,
+  map: Grid<Profile>,
   rules: [Rule<Biome>],
   count: Int,
 ) -> Bool {
-  (every cell, conditions in map.cells {
-    if cell < count and is_missing(conditions, rules) {
-      gaps.get(conditions) is some(places) and places.has(map.place(cell))
+  (every cell, profile in map.cells {
+    if cell < count and is_missing(profile, rules) {
+      gaps.get(profile.conditions) is some(places) and places.has(map.place(cell))
     }
   })
     and every conditions, places in gaps {
-      is_missing(conditions, rules) and every place in places {
-        map.has(place) and map.index(place) < count and map.at(place) == conditions
+      every place in places {
+        map.has(place)
+          and map.index(place) < count
+          and map.at(place).conditions == conditions
+          and is_missing(map.at(place), rules)
       }
     }
 }

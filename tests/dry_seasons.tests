@@ -1,6 +1,8 @@
-// A place's driest month, in whole millimeters.
+// A place's driest month, in whole millimeters, and the tables that go by it.
 
-import rainshadow { Climate, Grid, Physics, Season, Surface, World }
+import rainshadow {
+  Climate, Conditions, Grid, MissingClimates, Physics, Rule, Season, Surface, World,
+}
 import ./maps { at, blowing, drawn }
 import ./model
 import ./rain { panics }
@@ -84,4 +86,88 @@ test "rain that's too much to multiply by 30 in an Int still has a driest month"
   climate = Climate.new(World { surface, latitudes: [0.0], cell_km: 0.001 }, seasons, physics)
   expect climate.rain(at(shore)) > Int.max_value() / 30
   expect climate.driest_month_mm(at(shore)) == model.driest_month_mm(seasons, climate, at(shore))
+}
+
+// A biome is its first letter, and the ocean is a wave.
+const ocean = Rule<Char> { biome: '~', on: :water }
+const forest = Rule<Char> { biome: 'F', rain_mm: :at_least(800), driest_month_mm: :at_least(60) }
+const savanna = Rule<Char> { biome: 'S' }
+
+// The biomes of the land, with a cell of sea on each side.
+fn painted(climate: Climate<Int>, rules: [Rule<Char>]) -> Text {
+  climate.biomes(rules).cells[9..19].map(biome => "{biome}").join("")
+}
+
+fn report(climate: Climate<Int>, rules: [Rule<Char>]) -> MissingClimates? {
+  _ = climate.biomes(rules) catch missing { return missing }
+  none
+}
+
+test "a forest needs both enough rain and no dry season" {
+  climate = monsoon()
+  expect painted(climate, [ocean, forest, savanna]) == "~SSFFFSSS~"
+  expect climate.conditions(at(10)).rain_mm == 1132
+  expect climate.conditions(at(15)).rain_mm == 794
+}
+
+test "a band of driest months has its lower bound and not its upper one" {
+  rules: List<Rule<Char>> = [
+    ocean,
+    Rule { biome: 'm', driest_month_mm: :between(60, 53) },
+    Rule { biome: 's', driest_month_mm: :below(53) },
+    Rule { biome: 'S', driest_month_mm: :between(53, 60) },
+    Rule { biome: 'F', driest_month_mm: :at_least(60) },
+  ]
+
+  expect painted(monsoon(), rules) == "~SSFFFFSs~"
+}
+
+test "a row for water can go by the driest month" {
+  lagoon = Rule<Char> { biome: 'L', on: :water, driest_month_mm: :below(60) }
+  biomes = three_seasons().biomes([lagoon, ocean, forest, savanna])
+  expect biomes.at(at(18)) == 'L' and biomes.at(at(9)) == '~'
+}
+
+test "one dry day rules out a forest" {
+  (calm, windy) = (blowing(days: 1), blowing(east: 6.0, days: 364))
+  expect painted(isthmus([calm, windy]), [ocean, forest, savanna]) == "~SSSSSSSS~"
+  expect painted(isthmus([windy, calm]), [ocean, forest, savanna]) == "~FFFFSSSS~"
+}
+
+test "cells whose driest month no row allows are reported" {
+  missing = try report(monsoon(), [ocean, forest])
+  expect missing.cells.values() == [[at(10)], [at(11)], [at(15)], [at(16)], [at(17)]]
+}
+
+test "a table that doesn't use the band fails as it always has" {
+  climate = isthmus([blowing(east: 6.0), blowing(east: -6.0)])
+  missing = try report(climate, [ocean, Rule { biome: 'F', rain_mm: :at_least(900) }])
+  expect "{missing}"
+    == "the biome table has no row for "
+      + "land at 26 °C with 890 mm of rain, in 2 cells, starting at (12, 0); "
+      + "land at 26 °C with 882 mm of rain, in 2 cells, starting at (13, 0)"
+
+  // Cells stay together though their driest months differ.
+  expect climate.driest_month_mm(at(12)) != climate.driest_month_mm(at(15))
+
+  // These patterns would stop compiling if either record gained a field.
+  MissingClimates { cells } = missing
+  Conditions { on, celsius, rain_mm } = climate.conditions(at(12))
+  expect cells.get(Conditions { on, celsius, rain_mm }) == [at(12), at(15)]
+}
+
+test "of two cells with the same conditions, only one that has no row is reported" {
+  climate = isthmus([blowing(east: 6.0), blowing(east: -6.0)])
+  expect climate.conditions(at(12)) == climate.conditions(at(15))
+
+  mm = climate.driest_month_mm(at(12))
+  missing = try report(climate, [ocean, Rule { biome: 'F', driest_month_mm: :between(mm, mm + 1) }])
+  expect missing.cells.get(climate.conditions(at(15))) == [at(15)]
+}
+
+test "a row never guesses at a driest month that it isn't given" {
+  wet = Conditions { on: :land, celsius: 26, rain_mm: 1000 }
+  expect savanna.fits(wet) and not ocean.fits(wet)
+  expect forest.fits(wet, 60) and not forest.fits(wet, 59)
+  expect panics(() => if forest.fits(wet) { 1 } else { 0 })
 }
