@@ -154,12 +154,21 @@ const days_per_month = 30
 // The least rain that any season gives for each 30 days, rounded down to whole millimeters.
 pub fn Climate.driest_month_mm(self, place: Place) -> Int {
   // No season is drier than that, and some season falls short of a millimeter more.
-  claim every season, days in @season_days { result * 1000 * days <= @rain(place, season) * 30 }
+  claim every season, days in @season_days {
+    if @rain(place, season) returns units { result * 1000 * days <= units * 30 }
+  }
+
   claim any season, days in @season_days { @rain(place, season) * 30 < (result + 1) * 1000 * days }
 
   cell = @sites.index(place)
   var driest = @monthly_mm(cell, 0)
-  for season in 1..@season_days.size { driest = min(driest, @monthly_mm(cell, season)) }
+  for season in 1..@season_days.size {
+    invariant every done in 0..season {
+      driest * 1000 * @season_days[done] <= @year.seasons[done].by_cell[cell] * 30
+    }
+
+    driest = min(driest, @monthly_mm(cell, season))
+  }
 
   driest
 }

@@ -69,6 +69,15 @@ pub spec fn is_missing<Biome: Owned>(profile: Profile, rules: [Rule<Biome>]) -> 
   every rule in rules { not suits(rule, profile) }
 }
 
+// If no row asks about the driest month, cells with the same conditions have the same first row, or
+// are all missing. So a report then has every cell of the conditions that it names.
+pub proof fn unasked_months_change_nothing(rules: [Rule<Int>], one: Profile, other: Profile) {
+  require every rule in rules { rule.driest_month_mm is :all }
+  require one.conditions == other.conditions
+  claim every rule in rules { suits(rule, one) == suits(rule, other) }
+  claim is_missing(one, rules) == is_missing(other, rules)
+}
+
 // The cells that no row fits, each under its own conditions.
 pub data MissingClimates { cells: Map<Conditions, List<Place>> }
 
