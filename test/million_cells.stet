@@ -28,6 +28,7 @@ fn main() {
   rules: List<Rule<Char>> = [
     Rule { biome: '~', on: :water },
     Rule { biome: '.', rain_mm: :below(250) },
+    Rule { biome: ':', driest_month_mm: :below(2) },
     Rule { biome: 'T' },
   ]
 
@@ -41,6 +42,7 @@ fn main() {
     place = square_biomes.place(cell)
     in_strip = Place { ..place, row: 0 }
     if biome != strip_biomes.at(in_strip)
+        or square.driest_month_mm(place) != strip.driest_month_mm(in_strip)
         or square.seas_watering(place) != strip.seas_watering(in_strip) {
       fail WrongAnswer { about: "{place}" }
     }

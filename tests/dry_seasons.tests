@@ -1,7 +1,7 @@
 // A place's driest month, in whole millimeters, and the tables that go by it.
 
 import rainshadow {
-  Climate, Conditions, Grid, MissingClimates, Physics, Rule, Season, Surface, World,
+  Band, Climate, Conditions, Grid, MissingClimates, Physics, Rule, Season, Surface, World,
 }
 import ./maps { at, blowing, drawn }
 import ./model
@@ -170,4 +170,41 @@ test "a row never guesses at a driest month that it isn't given" {
   expect savanna.fits(wet) and not ocean.fits(wet)
   expect forest.fits(wet, 60) and not forest.fits(wet, 59)
   expect panics(() => if forest.fits(wet) { 1 } else { 0 })
+}
+
+type Breeze = Int where -9 <= it <= 9
+type SeasonLength = Int where 1 <= it <= 300
+type Bound = Int where 0 <= it <= 100
+
+test "each cell has the first row that allows its driest month, or is reported" (
+  year: [(Breeze, SeasonLength); 3],
+  rows: [(Bool, Bound, Bound); 4],
+  has_catchall: Bool,
+) {
+  seasons = year.map(((east, days)) => blowing(east: F64(east), days: days))
+  climate = isthmus(seasons)
+  var rules = List.filled_by(rows.size, number => {
+    (is_land, low, high) = rows[number]
+    on: rainshadow.Cover = if is_land { :land } else { :water }
+    Rule<Int> { biome: number, on, driest_month_mm: Band.between(low, high) }
+  })
+
+  if has_catchall {
+    rules += [Rule { biome: -1 }, Rule { biome: -1, on: :water }]
+  }
+
+  firsts = List.filled_by(28, column => {
+    mm = model.driest_month_mm(seasons, climate, at(column))
+    rows.find_where(((is_land, low, high)) => is_land == (10 <= column <= 17) and low <= mm < high)
+  })
+
+  biomes = climate.biomes(rules) catch missing {
+    reported = missing.cells.values().flat_map(places => places.map(place => place.column))
+    expect not has_catchall
+    expect reported.sorted() == List.filled_by(28, i => i).filter(column => firsts[column] is none)
+    return
+  }
+
+  expect has_catchall or firsts.all(first => first is not none)
+  expect biomes.cells == firsts.map(first => first else -1)
 }
