@@ -169,7 +169,13 @@ test "a row never guesses at a driest month that it isn't given" {
   wet = Conditions { on: :land, celsius: 26, rain_mm: 1000 }
   expect savanna.fits(wet) and not ocean.fits(wet)
   expect forest.fits(wet, 60) and not forest.fits(wet, 59)
-  expect panics(() => if forest.fits(wet) { 1 } else { 0 })
+  expect not forest.fits(wet)
+}
+
+test "a row that limits the driest month fits only when one is given" {
+  meadow = Conditions { on: :land, celsius: 20, rain_mm: 900 }
+  expect Rule { biome: 'F', rain_mm: :at_least(800) }.fits(meadow)
+  expect not forest.fits(meadow) and forest.fits(meadow, 60)
 }
 
 type Breeze = Int where -9 <= it <= 9
