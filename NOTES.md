@@ -20,7 +20,7 @@
 - Air from beyond the map is dry, and so is the air at the year's start.
 - A biome goes by the year's rain, its mean warmth and its driest month. That's the least rain that any season, however short, gives for each 30 days, rounded down to whole millimeters.
 - A missing climate's cells are listed under their cover, warmth and rain, so missing climates that differ only in their driest month share an entry. A cell that some row fits is never listed, even if it has the same three.
-- Asking a row whether it fits, without giving a driest month, panics if the row has a band for one.
+- A row limits the driest month if its band for it is anything but `:all`, even `:at_least(0)`.
 - Cells with the same sea's name are one sea, even if they don't touch.
 - Seas that sent a place equal amounts are listed in the order that they first appear on the map, reading from the northwest. Missing climates and their cells are in that order too.
 - Every cell has the same area, whatever its latitude, and the north and south edges never join.

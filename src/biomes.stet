@@ -37,19 +37,24 @@ pub data Rule<Biome: Owned> {
   driest_month_mm: Band = :all,
 }
 
-// The driest month can only be left out if the row allows any.
+// With no driest month, a row that limits it doesn't fit.
 pub fn Rule.fits(self, conditions: Conditions, driest_month_mm: Int? = none) -> Bool {
-  require driest_month_mm is not none or @driest_month_mm is :all
-  claim every mm: Int {
-    if driest_month_mm is none or driest_month_mm == mm {
-      result == suits(self, Profile { conditions, driest_month_mm: mm })
+  claim never panics
+  claim result
+    == if driest_month_mm is some(mm) {
+      suits(self, Profile { conditions, driest_month_mm: mm })
+    } else {
+      @driest_month_mm is :all and suits(self, Profile { conditions, driest_month_mm: 0 })
     }
-  }
 
   @on == conditions.on
     and @celsius.has(conditions.celsius)
     and @rain_mm.has(conditions.rain_mm)
-    and (driest_month_mm is not some(mm) or @driest_month_mm.has(mm))
+    and if driest_month_mm is some(mm) {
+      @driest_month_mm.has(mm)
+    } else {
+      @driest_month_mm is :all
+    }
 }
 
 // What it means for a row to fit. The claims use this, so that they share no slip with `fits`.
