@@ -139,6 +139,23 @@ test "cells whose driest month no row allows are reported" {
   expect missing.cells.values() == [[at(10)], [at(11)], [at(15)], [at(16)], [at(17)]]
 }
 
+test "if a row limits the driest month, the message gives each missing climate's" {
+  climate = isthmus([blowing(east: 6.0), blowing(east: -6.0)])
+  missing = try report(climate, [ocean, Rule { biome: 'F', driest_month_mm: :at_least(70) }])
+  expect missing.cells.values().map(places => places.map(place => place.column))
+    == [[10], [11], [12], [14], [15], [16], [17]]
+
+  expect missing.cells.keys().map(gap => gap.rain_mm) == [930, 906, 890, 882, 890, 905, 929]
+  expect "{missing}"
+    == "the biome table has no row for "
+      + "land at 26 °C with 930 mm of rain and a driest month of 53 mm, "
+      + "in 1 cell, starting at (10, 0); "
+      + "land at 26 °C with 906 mm of rain and a driest month of 58 mm, "
+      + "in 1 cell, starting at (11, 0); "
+      + "land at 26 °C with 890 mm of rain and a driest month of 64 mm, "
+      + "in 1 cell, starting at (12, 0); and 4 more climates"
+}
+
 test "a table that doesn't use the band fails as it always has" {
   climate = isthmus([blowing(east: 6.0), blowing(east: -6.0)])
   missing = try report(climate, [ocean, Rule { biome: 'F', rain_mm: :at_least(900) }])
