@@ -5,7 +5,7 @@ pub module
 
 part proofs/plains, proofs/steady_winds
 
-import ./src/biomes { Profile, is_missing, is_tidy, suits }
+import ./src/biomes { is_missing, is_tidy, suits, without_month }
 import ./src/grid
 import ./src/hills { Raising, is_plain_with_hills }
 import ./src/hollows { hills_keep_from_low_water, is_near_a_hill }
@@ -194,7 +194,7 @@ pub fn Climate.conditions(self, place: Place) -> Conditions {
   }
 
   claim result.celsius * 10_000 <= @sites.at(place).mean_warmth < (result.celsius + 1) * 10_000
-  claim result.on == @sites.at(place).cover
+  claim result.on == @sites.at(place).cover and result.driest_month_mm is none
 
   site = @sites.at(place)
   Conditions {
@@ -204,11 +204,12 @@ pub fn Climate.conditions(self, place: Place) -> Conditions {
   }
 }
 
-fn Climate.profile(self, place: Place) -> Profile {
-  claim if @conditions(place) returns conditions { result.conditions == conditions }
+// All that a table sees of a cell, which is its conditions with their driest month.
+fn Climate.profile(self, place: Place) -> Conditions {
+  claim if @conditions(place) returns conditions { without_month(result) == conditions }
   claim if @driest_month_mm(place) returns mm { result.driest_month_mm == mm }
 
-  Profile { conditions: @conditions(place), driest_month_mm: @driest_month_mm(place) }
+  Conditions { ..@conditions(place), driest_month_mm: @driest_month_mm(place) }
 }
 
 // Gives each cell the biome of the first rule that fits it, or fails with the cells that none fits.
@@ -245,7 +246,7 @@ pub fn Climate.biomes<Sea: Owned, Biome: Owned + Copy>(self, rules: [Rule<Biome>
     }
   }
 
-  map = Grid<Profile>.filled_by(@sites.columns, @sites.rows, place => @profile(place))
+  map = Grid<Conditions>.filled_by(@sites.columns, @sites.rows, place => @profile(place))
   prove every place: Place {
     if @sites.has(place) { map.cells[map.index(place)] == @profile(place) }
   }

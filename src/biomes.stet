@@ -4,17 +4,20 @@ import ./grid { Grid, Place }
 
 pub type Cover = land | water
 
-// A cell's climate over the whole year. The numbers are its mean warmth and total rain. They are
+// A climate: the year's mean warmth, its total rain and perhaps its driest month. The numbers are
 // rounded down, which never moves one across a Band's bound.
-pub data Conditions { on: Cover, celsius: Int, rain_mm: Int }
+pub data Conditions { on: Cover, celsius: Int, rain_mm: Int, driest_month_mm: Int? = none }
 
 pub Conditions is Shown {
-  fn text(self) -> Text { "{@on} at {@celsius} °C with {@rain_mm} mm of rain" }
+  fn text(self) -> Text {
+    month = @driest_month_mm.map(mm => " and a driest month of {mm} mm") else ""
+    "{@on} at {@celsius} °C with {@rain_mm} mm of rain{month}"
+  }
 }
 
-// All that a table sees of a cell. The driest month is kept out of Conditions, because callers
-// build those, compare them and take them apart, and missing climates are grouped by them.
-pub data Profile { conditions: Conditions, driest_month_mm: Int }
+pub fn without_month(conditions: Conditions) -> Conditions {
+  Conditions { ..conditions, driest_month_mm: none }
+}
 
 // A band includes its lower bound but not its upper one, so bands that share a bound leave no gap.
 pub type Band = all | below(Int) | between(Int, Int) | at_least(Int)
@@ -37,32 +40,30 @@ pub data Rule<Biome: Owned> {
   driest_month_mm: Band = :all,
 }
 
-// With no driest month, a row that limits it doesn't fit.
+// A driest month that's passed takes the place of any that the conditions have. With neither, a row
+// that limits it doesn't fit.
 pub fn Rule.fits(self, conditions: Conditions, driest_month_mm: Int? = none) -> Bool {
   claim never panics
-  claim result
-    == if driest_month_mm is some(mm) {
-      suits(self, Profile { conditions, driest_month_mm: mm })
-    } else {
-      @driest_month_mm is :all and suits(self, Profile { conditions, driest_month_mm: 0 })
-    }
+  claim if driest_month_mm is none {
+    result == suits(self, conditions)
+  } else {
+    result == suits(self, Conditions { ..conditions, driest_month_mm })
+  }
 
+  month = driest_month_mm else conditions.driest_month_mm
   @on == conditions.on
     and @celsius.has(conditions.celsius)
     and @rain_mm.has(conditions.rain_mm)
-    and if driest_month_mm is some(mm) {
-      @driest_month_mm.has(mm)
-    } else {
-      @driest_month_mm is :all
-    }
+    and if month is some(mm) { @driest_month_mm.has(mm) } else { @driest_month_mm is :all }
 }
 
 // What it means for a row to fit. The claims use this, so that they share no slip with `fits`.
-pub spec fn suits<Biome: Owned>(rule: Rule<Biome>, profile: Profile) -> Bool {
-  rule.on == profile.conditions.on
-    and not excludes(rule.celsius, profile.conditions.celsius)
-    and not excludes(rule.rain_mm, profile.conditions.rain_mm)
-    and not excludes(rule.driest_month_mm, profile.driest_month_mm)
+pub spec fn suits<Biome: Owned>(rule: Rule<Biome>, conditions: Conditions) -> Bool {
+  rule.on == conditions.on
+    and not excludes(rule.celsius, conditions.celsius)
+    and not excludes(rule.rain_mm, conditions.rain_mm)
+    and (rule.driest_month_mm is :all
+      or (conditions.driest_month_mm is some(mm) and not excludes(rule.driest_month_mm, mm)))
 }
 
 spec fn excludes(band: Band, value: Int) -> Bool {
@@ -70,15 +71,15 @@ spec fn excludes(band: Band, value: Int) -> Bool {
     or (band is :below(high) | :between(_, high) and value >= high)
 }
 
-pub spec fn is_missing<Biome: Owned>(profile: Profile, rules: [Rule<Biome>]) -> Bool {
-  every rule in rules { not suits(rule, profile) }
+pub spec fn is_missing<Biome: Owned>(conditions: Conditions, rules: [Rule<Biome>]) -> Bool {
+  every rule in rules { not suits(rule, conditions) }
 }
 
 // If no row asks about the driest month, cells with the same conditions have the same first row, or
 // are all missing. So a report then has every cell of the conditions that it names.
-pub proof fn unasked_months_change_nothing(rules: [Rule<Int>], one: Profile, other: Profile) {
+pub proof fn unasked_months_change_nothing(rules: [Rule<Int>], one: Conditions, other: Conditions) {
   require every rule in rules { rule.driest_month_mm is :all }
-  require one.conditions == other.conditions
+  require without_month(one) == without_month(other)
   claim every rule in rules { suits(rule, one) == suits(rule, other) }
   claim is_missing(one, rules) == is_missing(other, rules)
 }
@@ -121,47 +122,48 @@ pub MissingClimates is Shown {
   }
 }
 
-pub fn assign<Biome: Owned + Copy>(map: Grid<Profile>, rules: [Rule<Biome>]) -> Grid<Biome>
+pub fn assign<Biome: Owned + Copy>(map: Grid<Conditions>, rules: [Rule<Biome>]) -> Grid<Biome>
     fails MissingClimates {
-  claim fails == map.cells.any(profile => is_missing(profile, rules))
+  claim fails == map.cells.any(conditions => is_missing(conditions, rules))
   claim if fails MissingClimates(report) {
     lists_the_gaps(report.cells, map, rules, map.cells.size) and is_tidy(report.cells)
   }
 
   claim if succeeds {
-    result.columns == map.columns and result.rows == map.rows and every cell, profile in map.cells {
-      rules.first_where(rule => suits(rule, profile)) is some(first)
-        and identical(result.cells[cell], first.biome)
-    }
+    result.columns == map.columns
+      and result.rows == map.rows
+      and every cell, conditions in map.cells {
+        rules.first_where(rule => suits(rule, conditions)) is some(first)
+          and identical(result.cells[cell], first.biome)
+      }
   }
 
   gaps = find_gaps(map, rules)
   if not gaps.is_empty() { fail MissingClimates { cells: gaps } }
 
-  map.map(Profile { conditions, driest_month_mm } => {
-    first = rules.first_where(rule => rule.fits(conditions, driest_month_mm))
-      else panic("the table has no gaps")
+  map.map(conditions => {
+    first = rules.first_where(rule => rule.fits(conditions)) else panic("the table has no gaps")
     first.biome
   })
 }
 
-fn is_covered<Biome: Owned>(profile: Profile, rules: [Rule<Biome>]) -> Bool {
-  rules.any(rule => rule.fits(profile.conditions, profile.driest_month_mm))
+fn is_covered<Biome: Owned>(conditions: Conditions, rules: [Rule<Biome>]) -> Bool {
+  rules.any(rule => rule.fits(conditions))
 }
 
 fn find_gaps<Biome: Owned>(
-  map: Grid<Profile>,
+  map: Grid<Conditions>,
   rules: [Rule<Biome>],
 ) -> Map<Conditions, List<Place>> {
   claim lists_the_gaps(result, map, rules, map.cells.size) and is_tidy(result)
-  claim result.is_empty() == map.cells.all(profile => not is_missing(profile, rules))
+  claim result.is_empty() == map.cells.all(conditions => not is_missing(conditions, rules))
 
   var gaps = Map<Conditions, List<Place>>()
-  for cell, profile in map.cells {
+  for cell, conditions in map.cells {
     invariant lists_the_gaps(gaps, map, rules, cell) and is_tidy(gaps)
 
-    if not is_covered(profile, rules) {
-      gaps.get_or_insert(profile.conditions, []).push(map.place(cell))
+    if not is_covered(conditions, rules) {
+      gaps.get_or_insert(without_month(conditions), []).push(map.place(cell))
     }
   }
 
@@ -172,20 +174,20 @@ fn find_gaps<Biome: Owned>(
 // that's listed is one of those cells, and has those conditions.
 spec fn lists_the_gaps<Biome: Owned>(
   gaps: Map<Conditions, List<Place>>,
-  map: Grid<Profile>,
+  map: Grid<Conditions>,
   rules: [Rule<Biome>],
   count: Int,
 ) -> Bool {
-  (every cell, profile in map.cells {
-    if cell < count and is_missing(profile, rules) {
-      gaps.get(profile.conditions) is some(places) and places.has(map.place(cell))
+  (every cell, conditions in map.cells {
+    if cell < count and is_missing(conditions, rules) {
+      gaps.get(without_month(conditions)) is some(places) and places.has(map.place(cell))
     }
   })
     and every conditions, places in gaps {
       every place in places {
         map.has(place)
           and map.index(place) < count
-          and map.at(place).conditions == conditions
+          and without_month(map.at(place)) == conditions
           and is_missing(map.at(place), rules)
       }
     }

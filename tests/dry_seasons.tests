@@ -167,9 +167,9 @@ test "a table that doesn't use the band fails as it always has" {
   // Cells stay together though their driest months differ.
   expect climate.driest_month_mm(at(12)) != climate.driest_month_mm(at(15))
 
-  // These patterns would stop compiling if either record gained a field.
+  // The report's climates have no driest month, so a cell's conditions still find its entry.
   MissingClimates { cells } = missing
-  Conditions { on, celsius, rain_mm } = climate.conditions(at(12))
+  Conditions { on, celsius, rain_mm, .. } = climate.conditions(at(12))
   expect cells.get(Conditions { on, celsius, rain_mm }) == [at(12), at(15)]
 }
 
@@ -193,6 +193,9 @@ test "a row that limits the driest month fits only when one is given" {
   meadow = Conditions { on: :land, celsius: 20, rain_mm: 900 }
   expect Rule { biome: 'F', rain_mm: :at_least(800) }.fits(meadow)
   expect not forest.fits(meadow) and forest.fits(meadow, 60)
+
+  never_dry = Conditions { ..meadow, driest_month_mm: 60 }
+  expect forest.fits(never_dry) and not forest.fits(never_dry, 59)
 }
 
 type Breeze = Int where -9 <= it <= 9
