@@ -5,7 +5,7 @@ pub module
 
 part proofs/plains, proofs/steady_winds
 
-import ./src/biomes { is_missing, is_tidy, suits, without_month }
+import ./src/biomes { is_missing, is_tidy, suits, takes_in, without_month }
 import ./src/grid
 import ./src/hills { Raising, is_plain_with_hills }
 import ./src/hollows { hills_keep_from_low_water, is_near_a_hill }
@@ -242,6 +242,23 @@ pub fn Climate.biomes<Sea: Owned, Biome: Owned + Copy>(self, rules: [Rule<Biome>
         @sites.has(place)
           and @conditions(place) == conditions
           and is_missing(@profile(place), rules)
+      }
+    }
+  }
+
+  // A reported climate has all of its cells and no others, and no row fits any case of it.
+  claim if fails MissingClimates(report) {
+    every climate, places in report.cells {
+      every place: Place {
+        places.has(place) == (@sites.has(place) and takes_in(climate, @profile(place)))
+      }
+    }
+  }
+
+  claim if fails MissingClimates(report) {
+    every climate, _ in report.cells {
+      every other: Conditions {
+        if takes_in(climate, other) { is_missing(other, rules) }
       }
     }
   }

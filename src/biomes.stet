@@ -19,6 +19,14 @@ pub fn without_month(conditions: Conditions) -> Conditions {
   Conditions { ..conditions, driest_month_mm: none }
 }
 
+// Whether `other` is a case of this climate. One with no driest month takes in every month.
+pub spec fn takes_in(climate: Conditions, other: Conditions) -> Bool {
+  other.on == climate.on
+    and other.celsius == climate.celsius
+    and other.rain_mm == climate.rain_mm
+    and (climate.driest_month_mm is none or other.driest_month_mm == climate.driest_month_mm)
+}
+
 // A band includes its lower bound but not its upper one, so bands that share a bound leave no gap.
 pub type Band = all | below(Int) | between(Int, Int) | at_least(Int)
 
