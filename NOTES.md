@@ -1,15 +1,12 @@
 # Notes
 
-## Open question
-- Should the report of missing climates give their driest months? It doesn't, since a new field in `Conditions` or `MissingClimates` would stop old programs that take those apart from compiling. You can ask the climate about any cell that's reported.
-
 ## Rules that must always hold
 1. No water appears or vanishes: the whole units that evaporated equal those rained out, still aloft and blown off the map, and none of those is negative.
 2. Rising air never drops a smaller share of its water than it would over level ground. Climbs go by felt heights.
 3. Raising hills on a level plain never gives more rain, in any season, to land that has no raised land near it, so long as no cell is near both raised land and water lower than the plain. "Near" goes by `height_smoothing_km`. A level plain is a map whose land is all at one height, and no lower than any of its water.
 4. The seas that are named for a place account for all of its rain, and each really sent some.
 5. Every cell gets the biome of the first row of my table that fits it, and never a guess.
-6. A climate that's missing from my table is reported with all of its cells, and no others.
+6. A climate that's missing from my table is reported with all of its cells and no others, and no row fits it.
 7. A wind given by cell that's the same in every cell gives exactly the answers of that wind given everywhere, whatever `wind_smoothing_km` is.
 8. The air never meets a cliff. Apart from rounding, the felt heights of two cells that share a side differ by no more than the map's highest height minus its lowest, divided by n. That's the fewest cells, from 1 up, whose sides come to `height_smoothing_km`.
 9. A felt height is rounded by a centimeter at most. Where all the near cells have one height, it's exactly that.
@@ -19,7 +16,6 @@
 - Water cells have biomes too, and need a row of their own in the table. A table with no row for water has them reported as missing.
 - Air from beyond the map is dry, and so is the air at the year's start.
 - A biome goes by the year's rain, its mean warmth and its driest month. That's the least rain that any season, however short, gives for each 30 days, rounded down to whole millimeters.
-- A missing climate's cells are listed under their cover, warmth and rain, so missing climates that differ only in their driest month share an entry. A cell that some row fits is never listed, even if it has the same three.
 - A row limits the driest month if its band for it is anything but `:all`, even `:at_least(0)`.
 - Cells with the same sea's name are one sea, even if they don't touch.
 - Seas that sent a place equal amounts are listed in the order that they first appear on the map, reading from the northwest. Missing climates and their cells are in that order too.

@@ -5,7 +5,7 @@ pub module
 
 part proofs/plains, proofs/steady_winds
 
-import ./src/biomes { is_missing, is_tidy, suits, takes_in, without_month }
+import ./src/biomes { is_missing, is_tidy, limits_months, suits, takes_in }
 import ./src/grid
 import ./src/hills { Raising, is_plain_with_hills }
 import ./src/hollows { hills_keep_from_low_water, is_near_a_hill }
@@ -206,7 +206,10 @@ pub fn Climate.conditions(self, place: Place) -> Conditions {
 
 // All that a table sees of a cell, which is its conditions with their driest month.
 fn Climate.profile(self, place: Place) -> Conditions {
-  claim if @conditions(place) returns conditions { without_month(result) == conditions }
+  claim if @conditions(place) returns conditions {
+    Conditions { ..result, driest_month_mm: none } == conditions
+  }
+
   claim if @driest_month_mm(place) returns mm { result.driest_month_mm == mm }
 
   Conditions { ..@conditions(place), driest_month_mm: @driest_month_mm(place) }
@@ -225,24 +228,21 @@ pub fn Climate.biomes<Sea: Owned, Biome: Owned + Copy>(self, rules: [Rule<Biome>
     }
   }
 
-  // A report has some cell in it. It has each cell that no row fits, under that cell's own
-  // conditions, and nothing else.
+  // A report has some cell in it, and has each cell that no row fits.
   claim if fails MissingClimates(report) { not report.cells.is_empty() and is_tidy(report.cells) }
   claim if fails MissingClimates(report) {
     every place: Place {
       if @sites.has(place) and is_missing(@profile(place), rules) {
-        report.cells.get(@conditions(place)) is some(places) and places.has(place)
+        climate = if limits_months(rules) { @profile(place) } else { @conditions(place) }
+        report.cells.get(climate) is some(places) and places.has(place)
       }
     }
   }
 
+  // Its climates have a driest month just when some row limits that.
   claim if fails MissingClimates(report) {
-    every conditions, places in report.cells {
-      every place in places {
-        @sites.has(place)
-          and @conditions(place) == conditions
-          and is_missing(@profile(place), rules)
-      }
+    every climate, _ in report.cells {
+      (climate.driest_month_mm is not none) == limits_months(rules)
     }
   }
 

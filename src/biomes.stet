@@ -15,10 +15,6 @@ pub Conditions is Shown {
   }
 }
 
-pub fn without_month(conditions: Conditions) -> Conditions {
-  Conditions { ..conditions, driest_month_mm: none }
-}
-
 // Whether `other` is a case of this climate. One with no driest month takes in every month.
 pub spec fn takes_in(climate: Conditions, other: Conditions) -> Bool {
   other.on == climate.on
@@ -83,16 +79,17 @@ pub spec fn is_missing<Biome: Owned>(conditions: Conditions, rules: [Rule<Biome>
   every rule in rules { not suits(rule, conditions) }
 }
 
-// If no row asks about the driest month, cells with the same conditions have the same first row, or
-// are all missing. So a report then has every cell of the conditions that it names.
-pub proof fn unasked_months_change_nothing(rules: [Rule<Int>], one: Conditions, other: Conditions) {
-  require every rule in rules { rule.driest_month_mm is :all }
-  require without_month(one) == without_month(other)
-  claim every rule in rules { suits(rule, one) == suits(rule, other) }
-  claim is_missing(one, rules) == is_missing(other, rules)
+pub spec fn limits_months<Biome: Owned>(rules: [Rule<Biome>]) -> Bool {
+  any rule in rules { rule.driest_month_mm is not :all }
 }
 
-// The cells that no row fits, each under its own conditions.
+// The climate that a cell is reported under.
+pub fn as_reported(conditions: Conditions, with_month: Bool) -> Conditions {
+  if with_month { conditions } else { Conditions { ..conditions, driest_month_mm: none } }
+}
+
+// The cells that no row fits, each under its own conditions. Those have the driest month if any row
+// limits it.
 pub data MissingClimates { cells: Map<Conditions, List<Place>> }
 
 // Each climate has some cells, and they're in reading order, so none of them is there twice. The
@@ -166,12 +163,13 @@ fn find_gaps<Biome: Owned>(
   claim lists_the_gaps(result, map, rules, map.cells.size) and is_tidy(result)
   claim result.is_empty() == map.cells.all(conditions => not is_missing(conditions, rules))
 
+  with_month = rules.any(rule => rule.driest_month_mm is not :all)
   var gaps = Map<Conditions, List<Place>>()
   for cell, conditions in map.cells {
     invariant lists_the_gaps(gaps, map, rules, cell) and is_tidy(gaps)
 
     if not is_covered(conditions, rules) {
-      gaps.get_or_insert(without_month(conditions), []).push(map.place(cell))
+      gaps.get_or_insert(as_reported(conditions, with_month), []).push(map.place(cell))
     }
   }
 
@@ -186,16 +184,17 @@ spec fn lists_the_gaps<Biome: Owned>(
   rules: [Rule<Biome>],
   count: Int,
 ) -> Bool {
+  with_month = limits_months(rules)
   (every cell, conditions in map.cells {
     if cell < count and is_missing(conditions, rules) {
-      gaps.get(without_month(conditions)) is some(places) and places.has(map.place(cell))
+      gaps.get(as_reported(conditions, with_month)) is some(places) and places.has(map.place(cell))
     }
   })
     and every conditions, places in gaps {
       every place in places {
         map.has(place)
           and map.index(place) < count
-          and without_month(map.at(place)) == conditions
+          and as_reported(map.at(place), with_month) == conditions
           and is_missing(map.at(place), rules)
       }
     }

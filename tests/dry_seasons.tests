@@ -145,7 +145,11 @@ test "if a row limits the driest month, the message gives each missing climate's
   expect missing.cells.values().map(places => places.map(place => place.column))
     == [[10], [11], [12], [14], [15], [16], [17]]
 
-  expect missing.cells.keys().map(gap => gap.rain_mm) == [930, 906, 890, 882, 890, 905, 929]
+  gaps = [(930, 53), (906, 58), (890, 64), (882, 69), (890, 63), (905, 57), (929, 52)]
+  expect missing.cells.keys() == gaps[..].map(((rain_mm, mm)) => {
+    Conditions { on: :land, celsius: 26, rain_mm, driest_month_mm: mm }
+  })
+
   expect "{missing}"
     == "the biome table has no row for "
       + "land at 26 °C with 930 mm of rain and a driest month of 53 mm, "
@@ -179,7 +183,14 @@ test "of two cells with the same conditions, only one that has no row is reporte
 
   mm = climate.driest_month_mm(at(12))
   missing = try report(climate, [ocean, Rule { biome: 'F', driest_month_mm: :between(mm, mm + 1) }])
-  expect missing.cells.get(climate.conditions(at(15))) == [at(15)]
+  expect missing.cells.values().all(places => not places.has(at(12)))
+
+  gap = Conditions {
+    ..climate.conditions(at(15)),
+    driest_month_mm: climate.driest_month_mm(at(15)),
+  }
+
+  expect missing.cells.get(gap) == [at(15)]
 }
 
 test "a row never guesses at a driest month that it isn't given" {
