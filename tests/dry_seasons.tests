@@ -57,6 +57,12 @@ test "a lone season is scaled to 30 days, even if it's shorter" {
   expect panics(() => climate.driest_month_mm(at(28)))
 }
 
+test "a short first season reads too dry, since the year starts with dry air" {
+  (count, mm) = each((1, 101), (12, 95), (360, 24))
+  climate = isthmus(List.filled(count, blowing(east: 6.0, days: 360 / count)))
+  expect climate.driest_month_mm(at(10)) == mm
+}
+
 test "a season of one day counts" {
   (calm, windy) = (blowing(days: 1), blowing(east: 6.0, days: 364))
   expect driest_months(isthmus([calm, windy]), 9, 17) == [37, 0, 0, 0, 0, 0, 0, 0, 0]
