@@ -11,6 +11,7 @@
 8. The air never meets a cliff. Apart from rounding, the felt heights of two cells that share a side differ by no more than the map's highest height minus its lowest, divided by n. That's the fewest cells, from 1 up, whose sides come to `height_smoothing_km`.
 9. A felt height is rounded by a centimeter at most. Where all the near cells have one height, it's exactly that.
 10. No season gives a place less rain for each 30 days than its driest month.
+11. Where as much air leaves a patch as enters it, the prevailing winds add no rain.
 
 ## Other rules
 - Water cells have biomes too, and need a row of their own in the table. A table with no row for water has them reported as missing.

@@ -12,7 +12,7 @@ pub proof fn rising_air_rains_on_the_slope(
   physics: Physics,
   flow: Flow,
   cell: Size,
-  is_zonal: Bool,
+  side: Side,
   units: Units,
 ) {
   spec surface = world.surface
@@ -22,7 +22,7 @@ pub proof fn rising_air_rains_on_the_slope(
   require flow.rain.size == surface.cells.size, flow.moving.size == surface.cells.size
 
   claim if plan(world, felt, season, physics) returns routes {
-    hop = if is_zonal { routes[cell].east_west } else { routes[cell].north_south }
+    hop = routes[cell].hop(side)
     level = felt.cells[cell]
     if hop is :to(next, on_slope) and felt.cells[next] >= level {
       here = physics.sea_level_warmth(world.latitudes[surface.place(cell).row], season.sun_latitude)

@@ -2,7 +2,7 @@
 // map starts with no more water anywhere, it never has more, however the units are rounded.
 
 import ./flow { Flow, Split }
-import ./routes { Hop, Route }
+import ./routes { Fork, Hop, Route }
 import ./schedule { Schedule }
 import ./share { Share, nearest_part }
 
@@ -19,8 +19,14 @@ pub spec fn is_steeper(steep: Route, gentle: Route, is_spared: [Bool]) -> Bool {
   steep.rained == gentle.rained
     and steep.aloft == gentle.aloft
     and steep.zonal == gentle.zonal
-    and drops_no_less(steep.east_west, gentle.east_west, is_spared)
-    and drops_no_less(steep.north_south, gentle.north_south, is_spared)
+    and is_steeper_fork(steep.east_west, gentle.east_west, is_spared)
+    and is_steeper_fork(steep.north_south, gentle.north_south, is_spared)
+}
+
+spec fn is_steeper_fork(steep: Fork, gentle: Fork, is_spared: [Bool]) -> Bool {
+  steep.share == gentle.share
+    and drops_no_less(steep.first, gentle.first, is_spared)
+    and drops_no_less(steep.second, gentle.second, is_spared)
 }
 
 pub spec fn drops_no_less(steep: Hop, gentle: Hop, is_spared: [Bool]) -> Bool {
@@ -100,9 +106,40 @@ proof fn visit_keeps_order(dry: Flow, wet: Flow, cell: Int, maps: TwoMaps) {
     (steep, gentle) = (maps.steep[cell], maps.gentle[cell])
     (less, more) = (Split.of(dry.moving[cell], steep), Split.of(wet.moving[cell], gentle))
     splitting_keeps_order(dry.moving[cell], wet.moving[cell], gentle)
-    drops_keep_order(less.east_west, more.east_west, steep.east_west, gentle.east_west)
-    drops_keep_order(less.north_south, more.north_south, steep.north_south, gentle.north_south)
+    (dry_left, wet_left) = (dry.emptied(cell, less), wet.emptied(cell, more))
+    dividing_keeps_order(
+      dry_left, wet_left, less.east_west, more.east_west, steep.east_west, gentle.east_west,
+      maps.is_spared,
+    )
+    dividing_keeps_order(
+      dry_left.divided(less.east_west, steep.east_west),
+      wet_left.divided(more.east_west, gentle.east_west),
+      less.north_south,
+      more.north_south,
+      steep.north_south,
+      gentle.north_south,
+      maps.is_spared,
+    )
   }
+}
+
+proof fn dividing_keeps_order(
+  dry: Flow,
+  wet: Flow,
+  less: Int,
+  more: Int,
+  steep: Fork,
+  gentle: Fork,
+  is_spared: [Bool],
+) {
+  require is_no_wetter(dry, wet, is_spared), is_steeper_fork(steep, gentle, is_spared)
+  require 0 <= less <= more
+  claim is_no_wetter(dry.divided(less, steep), wet.divided(more, gentle), is_spared)
+
+  parts_keep_order(less, more, gentle.share, gentle.share)
+  (less_first, more_first) = (nearest_part(less, gentle.share), nearest_part(more, gentle.share))
+  drops_keep_order(less_first, more_first, steep.first, gentle.first)
+  drops_keep_order(less - less_first, more - more_first, steep.second, gentle.second)
 }
 
 proof fn splitting_keeps_order(less: Int, more: Int, route: Route) {
@@ -116,7 +153,7 @@ proof fn splitting_keeps_order(less: Int, more: Int, route: Route) {
   // Each of the three shares is taken from what the ones before it leave.
   parts_keep_order(less, more, route.rained, route.rained)
 
-  // So what stays aloft is a share of what didn't fall, and the hops divide the rest.
+  // So what stays aloft is a share of what didn't fall, and the forks divide the rest.
   parts_keep_order(less - a.rained, more - b.rained, route.aloft, route.aloft)
   parts_keep_order(less - a.rained - a.stayed, more - b.rained - b.stayed, route.zonal, route.zonal)
 }
@@ -159,4 +196,25 @@ proof fn visit_takes_water_or_does_nothing(flow: Flow, cell: Int, routes: [Route
   spec next = flow.visited(cell, routes)
 
   claim has_no_debt(next) and (next == flow or 0 <= next.moving.sum() < flow.moving.sum())
+
+  if 0 <= cell < min(flow.moving.size, routes.size) {
+    (route, split) = (routes[cell], Split.of(flow.moving[cell], routes[cell]))
+    left = flow.emptied(cell, split)
+    splitting_keeps_order(0, flow.moving[cell], route)
+    dividing_adds_no_water(left, split.east_west, route.east_west)
+    dividing_adds_no_water(
+      left.divided(split.east_west, route.east_west),
+      split.north_south,
+      route.north_south,
+    )
+  }
+}
+
+proof fn dividing_adds_no_water(flow: Flow, units: Int, fork: Fork) {
+  require has_no_debt(flow), units >= 0
+
+  spec next = flow.divided(units, fork)
+
+  claim has_no_debt(next) and next.moving.sum() <= flow.moving.sum() + units
+  claim if units == 0 { next == flow }
 }

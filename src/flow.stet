@@ -5,9 +5,10 @@ part climbs
 
 import ./grid { Grid }
 import ./physics { Physics }
-import ./routes { Hop, Route, plan }
+import ./routes { Fork, Hop, Route, plan }
 import ./schedule { Schedule }
 import ./share { Units, nearest_part }
+import ./sides { Side }
 import ./world { FeltHeight, Season, World }
 
 // The units at each cell that are still on the move, that have fallen, and that will stay aloft.
@@ -29,7 +30,12 @@ pub spec fn Flow.crossed(self, units: Int, hop: Hop) -> Flow {
   Flow { ..self, moving: plus(@moving, cell, units - dropped), rain: plus(@rain, cell, dropped) }
 }
 
-// Some of a cell's water falls and some stays aloft. All the rest crosses one of its two hops.
+pub spec fn Flow.divided(self, units: Int, fork: Fork) -> Flow {
+  first = nearest_part(units, fork.share)
+  @crossed(first, fork.first).crossed(units - first, fork.second)
+}
+
+// Some of a cell's water falls and some stays aloft. All the rest goes to one of its two forks.
 pub spec data Split { rained: Int, stayed: Int, east_west: Int, north_south: Int }
 
 pub spec fn Split.of(arrived: Int, route: Route) -> Split {
@@ -45,8 +51,8 @@ pub spec fn Flow.visited(self, cell: Int, routes: [Route]) -> Flow {
 
   split = Split.of(@moving[cell], routes[cell])
   @emptied(cell, split)
-    .crossed(split.east_west, routes[cell].east_west)
-    .crossed(split.north_south, routes[cell].north_south)
+    .divided(split.east_west, routes[cell].east_west)
+    .divided(split.north_south, routes[cell].north_south)
 }
 
 pub spec fn Flow.emptied(self, cell: Int, split: Split) -> Flow {

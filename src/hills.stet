@@ -1,15 +1,16 @@
 // Proves that hills on a level plain change only what its hops drop, and so leave no more of any
 // sea's water on the cells that are felt as they were. proofs/plains.stet adds the seas up.
 
-import ./drier { TwoMaps, carrying_keeps_order, is_no_wetter, is_steeper }
+import ./drier { TwoMaps, carrying_keeps_order, drops_no_less, is_no_wetter, is_steeper }
 import ./flow { Flow }
-import ./grid { Grid }
-import ./physics { Physics }
-import ./routes { hills_only_take_water, is_felt_as_raised, plan, row_warmths }
+import ./grid { Grid, Place }
+import ./physics { Physics, SeaLevelWarmth }
+import ./routes { hills_only_take_water, hop, is_felt_as_raised, plan, row_warmths }
 import ./schedule { Schedule }
 import ./share { Units }
+import ./sides { Side, neighbor }
 import ./smoothing { prevailing }
-import ./world { FeltHeight, Height, Season, Surface, Winds, World, per_meter }
+import ./world { FeltHeight, Height, Season, Surface, World, per_meter }
 import ./year { Weather, flow_from, moistened, weathers_of }
 
 // The two worlds are the same but for some land that's higher in `hilly`. In `plain`, all the land
@@ -82,37 +83,57 @@ proof fn hills_only_steepen_routes(raising: Raising, season: Season, physics: Ph
     prove every cell in 0..gentle.size { is_steeper(steep[cell], gentle[cell], is_spared) } by {
       sea_level = row_warmths(plain.latitudes, season, physics)
       here = plain.surface.place(cell)
-      if gentle[cell].east_west is :to(next, _) {
-        hills_only_take_water(
-          felt_plain,
-          felt_hilly,
-          level * per_meter,
-          sea_level,
-          physics,
-          here,
-          plain.surface.place(next),
-        )
-      }
-
-      if gentle[cell].north_south is :to(next, _) {
-        hills_only_take_water(
-          felt_plain,
-          felt_hilly,
-          level * per_meter,
-          sea_level,
-          physics,
-          here,
-          plain.surface.place(next),
-        )
-      }
+      hills_only_steepen_a_hop(raising, sea_level, physics, here, :east)
+      hills_only_steepen_a_hop(raising, sea_level, physics, here, :west)
+      hills_only_steepen_a_hop(raising, sea_level, physics, here, :north)
+      hills_only_steepen_a_hop(raising, sea_level, physics, here, :south)
     }
+  }
+}
+
+proof fn hills_only_steepen_a_hop(
+  raising: Raising,
+  sea_level: [SeaLevelWarmth],
+  physics: Physics,
+  here: Place,
+  side: Side,
+) {
+  require raising.fills_no_hollow(),
+    raising.plain.surface.has(here),
+    sea_level.size == raising.plain.surface.rows
+  claim if hop(
+    raising.felt_plain,
+    sea_level,
+    physics,
+    here,
+    neighbor(raising.plain, here, side),
+  ) returns gentle
+      and hop(
+        raising.felt_hilly,
+        sea_level,
+        physics,
+        here,
+        neighbor(raising.hilly, here, side),
+      ) returns steep {
+    drops_no_less(steep, gentle, raising.spared())
+  }
+
+  if neighbor(raising.plain, here, side) is some(there) {
+    hills_only_take_water(
+      raising.felt_plain,
+      raising.felt_hilly,
+      raising.level * per_meter,
+      sea_level,
+      physics,
+      here,
+      there,
+    )
   }
 }
 
 proof fn drops_leave_the_schedule_alone(
   plain: Grid<Surface<Int>>,
   hilly: Grid<Surface<Int>>,
-  winds: Winds,
   steep: [routes.Route],
   gentle: [routes.Route],
   is_spared: [Bool],
@@ -120,8 +141,7 @@ proof fn drops_leave_the_schedule_alone(
   require hilly.columns == plain.columns,
     hilly.rows == plain.rows,
     TwoMaps { steep, gentle, is_spared }.differ_only_in_drops()
-  claim if Schedule.of(plain, winds, gentle) returns usual
-      and Schedule.of(hilly, winds, steep) returns other {
+  claim if Schedule.of(plain, gentle) returns usual and Schedule.of(hilly, steep) returns other {
     other == usual
   }
 }
@@ -166,7 +186,6 @@ proof fn hills_only_steepen_a_season(raising: Raising, season: Season, physics: 
     drops_leave_the_schedule_alone(
       plain.surface,
       hilly.surface,
-      winds,
       steep.routes,
       gentle.routes,
       raising.spared(),

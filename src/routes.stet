@@ -4,7 +4,8 @@
 import ./grid { Grid, Place }
 import ./physics { Physics, SeaLevelWarmth, Warmth, rising_air_never_drops_less, warmth_at }
 import ./share { Share }
-import ./world { FeltHeight, Latitude, Season, Wind, Winds, World }
+import ./sides { Outflow, Side, neighbor }
+import ./world { FeltHeight, Latitude, Season, Wind, World }
 
 const km_a_day_per_speed = 86.4  // 1 m/s
 
@@ -13,9 +14,13 @@ pub data Route {
   rained: Share,  // Falls here, whatever the ground downwind is like.
   aloft: Share,   // Is still above this cell when the season ends.
   zonal: Share,   // Leaves by `east_west`. The rest leaves by `north_south`.
-  east_west: Hop,
-  north_south: Hop,
+  east_west: Fork,
+  north_south: Fork,
 }
+
+// Two opposite sides, with the east or the north one first. `share` leaves by that, and the rest by
+// the second. Air only uses both where the winds part.
+pub data Fork { share: Share, first: Hop, second: Hop }
 
 // What the air drops on its way falls on the cell that it enters, so a slope's rain falls on the
 // slope, and not at its foot.
@@ -47,18 +52,19 @@ pub fn plan<Sea: Owned>(
   require felt.columns == world.surface.columns, felt.rows == world.surface.rows
   claim result.size == world.surface.cells.size
 
-  // Each hop leads to the cell that the wind blows toward.
+  // Each hop leads to the cell that's beyond its side.
   claim every cell, route in result {
-    place = world.surface.place(cell)
-    wind = season.winds.at(place)
-    next_column = if wind.east < 0.0 { place.column - 1 } else { place.column + 1 }
-    next_row = if wind.north < 0.0 { place.row + 1 } else { place.row - 1 }
-    leads_to(route.east_west, world, next_column, place.row)
-      and leads_to(route.north_south, world, place.column, next_row)
+    Place { column, row } = world.surface.place(cell)
+    leads_to(route.east_west.first, world, column + 1, row)
+      and leads_to(route.east_west.second, world, column - 1, row)
+      and leads_to(route.north_south.first, world, column, row - 1)
+      and leads_to(route.north_south.second, world, column, row + 1)
   }
 
   claim every cell, route in result {
-    keeps_to_its_line(season.winds.at(world.surface.place(cell)), route.zonal)
+    if Outflow.of(world, season.winds, world.surface.place(cell)) returns outflow {
+      follows(route, outflow)
+    }
   }
 
   sea_level = row_warmths(world.latitudes, season, physics)
@@ -66,41 +72,76 @@ pub fn plan<Sea: Owned>(
 
   List.filled_by(world.surface.cells.size, cell => {
     place = world.surface.place(cell)
-    wind = season.winds.at(place)
-    outflow = wind.east.abs() + wind.north.abs()
+    outflow = Outflow.of(world, season.winds, place)
+    (east, west) = (max(outflow.east, 0.0), max(outflow.west, 0.0))
+    (north, south) = (max(outflow.north, 0.0), max(outflow.south, 0.0))
 
-    // Where more air comes in than goes out, the rest has to climb, and its water falls.
-    piling_up = max(inflow(world, season.winds, place) - outflow, 0.0)
-
-    // Three fates compete for the water, each at its own rate a day.
-    raining = 1.0 / physics.days_aloft + piling_up * crossings_per_speed
+    // Three fates compete for the water, each at its own rate a day. Where more air comes in than
+    // goes out, the rest has to climb, and its water falls.
+    raining = 1.0 / physics.days_aloft + outflow.piling_up() * crossings_per_speed
     outlasting = 1.0 / F64(season.days)
-    leaving = outflow * crossings_per_speed
+    leaving = ((east + west) + (north + south)) * crossings_per_speed
 
-    east_west = neighbor(world, place, east: if wind.east < 0.0 { -1 } else { 1 })
-    north_south = neighbor(world, place, north: if wind.north < 0.0 { -1 } else { 1 })
-    Route {
+    route = Route {
       rained: share.from_fraction(raining / (raining + outlasting + leaving)),
       aloft: share.from_fraction(outlasting / (outlasting + leaving)),
-      zonal: zonal_share(wind),
-      east_west: hop(felt, sea_level, physics, place, east_west),
-      north_south: hop(felt, sea_level, physics, place, north_south),
+      zonal: share_of_speed(east + west, north + south),
+      east_west: Fork {
+        share: share_of_speed(east, west),
+        first: hop(felt, sea_level, physics, place, neighbor(world, place, :east)),
+        second: hop(felt, sea_level, physics, place, neighbor(world, place, :west)),
+      },
+      north_south: Fork {
+        share: share_of_speed(north, south),
+        first: hop(felt, sea_level, physics, place, neighbor(world, place, :north)),
+        second: hop(felt, sea_level, physics, place, neighbor(world, place, :south)),
+      },
     }
+
+    prove follows(route, outflow) by {
+      prove (east + west == 0.0) == (outflow.east <= 0.0 and outflow.west <= 0.0)
+      prove (north + south == 0.0) == (outflow.north <= 0.0 and outflow.south <= 0.0)
+    }
+
+    route
   })
 }
 
-fn zonal_share(wind: Wind) -> Share {
-  claim keeps_to_its_line(wind, result)
+// The share that the first of two speeds has of their sum. Neither is negative.
+fn share_of_speed(speed: F64, other: F64) -> Share {
+  claim if speed == 0.0 { result == 0 } else if other == 0.0 { result == share.whole }
 
-  if wind.east == 0.0 { return 0 }
-  if wind.north == 0.0 { return share.whole }
-  share.from_fraction(wind.east.abs() / (wind.east.abs() + wind.north.abs()))
+  if speed == 0.0 { return 0 }
+  if other == 0.0 { return share.whole }
+  share.from_fraction(speed / (speed + other))
 }
 
-// A wind along a row or a column sends no water to the side.
-spec fn keeps_to_its_line(wind: Wind, zonal: Share) -> Bool {
-  (if wind.east != 0.0 and wind.north == 0.0 { zonal == share.whole })
-    and if wind.east == 0.0 and wind.north != 0.0 { zonal == 0 }
+// Whether any of the air that leaves a cell takes this side.
+pub fn Route.takes(self, side: Side) -> Bool {
+  match side {
+    :east => @zonal > 0 and @east_west.share > 0
+    :west => @zonal > 0 and @east_west.share < share.whole
+    :north => @zonal < share.whole and @north_south.share > 0
+    :south => @zonal < share.whole and @north_south.share < share.whole
+  }
+}
+
+pub fn Route.hop(self, side: Side) -> Hop {
+  match side {
+    :east => @east_west.first
+    :west => @east_west.second
+    :north => @north_south.first
+    :south => @north_south.second
+  }
+}
+
+// If the wind blows out of any side, the air takes only the sides that it blows out of.
+spec fn follows(route: Route, outflow: Outflow) -> Bool {
+  if outflow.east > 0.0 or outflow.west > 0.0 or outflow.north > 0.0 or outflow.south > 0.0 {
+    every side: Side {
+      if route.takes(side) { outflow.by(side) > 0.0 }
+    }
+  }
 }
 
 spec fn leads_to<Sea: Owned>(step: Hop, world: World<Sea>, column: Int, row: Int) -> Bool {
@@ -120,7 +161,7 @@ spec fn leads_to<Sea: Owned>(step: Hop, world: World<Sea>, column: Int, row: Int
   }
 }
 
-fn hop(
+pub fn hop(
   felt: Grid<FeltHeight>,
   sea_level: [SeaLevelWarmth],
   physics: Physics,
@@ -176,23 +217,4 @@ pub proof fn hills_only_take_water(
 
   (low, high) = (max(plain.at(there) - plain.at(here), 0), max(hilly.at(there) - hilly.at(here), 0))
   rising_air_never_drops_less(physics, sea_level[here.row], sea_level[there.row], low, high, 0)
-}
-
-// Adds up the speeds at which air enters a place from its four sides.
-fn inflow<Sea: Owned>(world: World<Sea>, winds: Winds, place: Place) -> F64 {
-  var total = 0.0
-  for (east, north) in [(1, 0), (-1, 0), (0, 1), (0, -1)] {
-    // Beyond the map, the wind is taken to be the same as at the edge.
-    wind = winds.at(neighbor(world, place, east, north) else place)
-    total += max(-(wind.east * F64(east) + wind.north * F64(north)), 0.0)
-  }
-
-  total
-}
-
-// Returns the place that's so many steps away, or none if that's off the map.
-fn neighbor<Sea: Owned>(world: World<Sea>, place: Place, east: Int = 0, north: Int = 0) -> Place? {
-  var next = Place { column: place.column + east, row: place.row - north }
-  if world.wraps { next.column = next.column.floor_mod(world.surface.columns) }
-  if world.surface.has(next) { next } else { none }
 }

@@ -31,32 +31,32 @@ test "water is shared out by the rates of its three fates" {
 
 test "air drops water going up a hill, and none coming down" {
   routes = routes_in(Wind { east: 5.0 })
-  expect routes[3].east_west is :to(4, dropped) and dropped > 0
-  expect routes[4].east_west == :to(5, 0)
+  expect routes[3].hop(:east) is :to(4, dropped) and dropped > 0
+  expect routes[4].hop(:east) == :to(5, 0)
 }
 
 test "air drops water going toward the pole, and none coming back" {
-  expect routes_in(Wind { north: 5.0 })[3].north_south is :to(0, dropped) and dropped > 0
-  expect routes_in(Wind { north: -5.0 })[3].north_south == :to(6, 0)
+  expect routes_in(Wind { north: 5.0 })[3].hop(:north) is :to(0, dropped) and dropped > 0
+  expect routes_in(Wind { north: -5.0 })[3].hop(:south) == :to(6, 0)
 }
 
 test "air that comes down toward the pole drops as much as over level ground" {
   routes = routes_in(Wind { north: 5.0 })
-  expect routes[3].north_south is :to(0, level) and routes[4].north_south == :to(1, level)
+  expect routes[3].hop(:north) is :to(0, level) and routes[4].hop(:north) == :to(1, level)
 }
 
 test "a warmer latitude offsets part of a climb" {
   routes = routes_in(Wind { east: 5.0, north: -5.0 })
-  expect routes[1].north_south is :to(4, southward)
-    and routes[3].east_west is :to(4, eastward)
+  expect routes[1].hop(:south) is :to(4, southward)
+    and routes[3].hop(:east) is :to(4, eastward)
     and 0 < southward < eastward
 }
 
 test "only the east and west edges can join" {
   wind = Wind { east: -5.0, north: 5.0 }
-  expect routes_in(wind)[0].east_west == :off_map
-  expect routes_in(wind, wraps: true)[0].east_west == :to(2, 0)
-  expect routes_in(wind, wraps: true)[0].north_south == :off_map
+  expect routes_in(wind)[0].hop(:west) == :off_map
+  expect routes_in(wind, wraps: true)[0].hop(:west) == :to(2, 0)
+  expect routes_in(wind, wraps: true)[0].hop(:north) == :off_map
 }
 
 test "in a calm, what doesn't fall stays aloft" {
@@ -67,5 +67,8 @@ test "it rains more where winds meet" {
   winds = Grid<Wind>.filled_by(3, 3, place => Wind { east: 5.0, north: F64(place.row - 1) })
   meeting =
     plan(hill(), felt_hill, Season { days: 4, winds: :by_cell(winds) }, Physics { days_aloft: 4.0 })
-  expect meeting[3].rained > 5 * routes_in(Wind { east: 5.0 })[3].rained
+
+  // Air piles up at 1 m/s, which adds a whole cell's air each day to the usual quarter.
+  expect meeting[3].rained == share.from_fraction(1.25 / 6.5)
+  expect routes_in(Wind { east: 5.0 })[3].rained == share.from_fraction(0.25 / 5.5)
 }

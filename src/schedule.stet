@@ -8,8 +8,7 @@
 import graph { Graph }
 import ./grid { Grid }
 import ./routes { Route }
-import ./share { whole }
-import ./world { Winds }
+import ./sides { Side }
 
 // The cells, in groups from upwind to downwind. A group is one cell, or cells that the wind joins
 // in loops, which are listed once for each Sweep. `group_ends` has the position in `cells` that
@@ -22,31 +21,34 @@ pub spec fn Schedule.group(self, number: Int) -> [u32] {
   if start <= end <= @cells.size { @cells[start..end] } else { [] }
 }
 
-pub fn Schedule.of<T: Owned>(map: Grid<T>, winds: Winds, routes: [Route]) -> Schedule {
+pub fn Schedule.of<T: Owned>(map: Grid<T>, routes: [Route]) -> Schedule {
   exits = Grid.from_cells(map.columns, map.rows, routes.map(route => Exits.of(route)))
     else panic("each cell has a route")
 
-  in_order(exits, winds)
+  in_order(exits)
 }
 
 // The cells that water goes to from one cell.
-data Exits { east_west: u32?, north_south: u32? }
+data Exits { east: u32?, west: u32?, north: u32?, south: u32? }
 
 fn Exits.of(route: Route) -> Exits {
   Exits {
-    east_west: if route.zonal > 0 and route.east_west is :to(cell, _) { cell } else { none },
-    north_south: if route.zonal < whole and route.north_south is :to(cell, _) {
-      cell
-    } else {
-      none
-    },
+    east: exit(route, :east),
+    west: exit(route, :west),
+    north: exit(route, :north),
+    south: exit(route, :south),
   }
 }
 
-fn in_order(map: Grid<Exits>, winds: Winds) -> Schedule {
+fn exit(route: Route, side: Side) -> u32? {
+  if route.takes(side) and route.hop(side) is :to(cell, _) { cell } else { none }
+}
+
+fn in_order(map: Grid<Exits>) -> Schedule {
   downwind = Graph.of(map.cells, (edit edges, exits) => {
-    if exits.east_west is some(cell) { edges.add(cell) }
-    if exits.north_south is some(cell) { edges.add(cell) }
+    for next in [exits.east, exits.west, exits.north, exits.south] {
+      if next is some(cell) { edges.add(cell) }
+    }
   })
 
   groups = downwind.strongly_connected_components()
@@ -59,7 +61,7 @@ fn in_order(map: Grid<Exits>, winds: Winds) -> Schedule {
       for sweep in Sweep.all {
         start = cells.size
         cells.extend(members)
-        cells[start..].sort_by_int(cell => sweep.position(map, winds, cell))
+        cells[start..].sort_by_int(cell => sweep.position(map, cell))
       }
     }
 
@@ -74,11 +76,11 @@ fn in_order(map: Grid<Exits>, winds: Winds) -> Schedule {
 // wind would need a pass over the whole group for every few cells that its water travels.
 type Sweep = by_rows | by_columns
 
-fn Sweep.position(self, map: Grid<Exits>, winds: Winds, cell: Size) -> Int {
+fn Sweep.position(self, map: Grid<Exits>, cell: Size) -> Int {
   place = map.place(cell)
-  wind = winds.at(place)
-  row = there_and_back(place.row, map.rows, is_back: wind.north > 0.0)
-  column = there_and_back(place.column, map.columns, is_back: wind.east < 0.0)
+  exits = map.cells[cell]
+  row = there_and_back(place.row, map.rows, is_back: exits.south is none)
+  column = there_and_back(place.column, map.columns, is_back: exits.east is none)
   match self {
     :by_rows => row * 2 * map.columns + column
     :by_columns => column * 2 * map.rows + row

@@ -4,7 +4,7 @@ import ./physics { Physics }
 import ./relief { felt_heights }
 import ./world { Latitude, Season, Wind, World }
 
-fn schedule_of(winds: Grid<Wind>, wraps: Bool) -> Schedule {
+fn routes_of(winds: Grid<Wind>, wraps: Bool) -> List<Route> {
   flat = World<Int> {
     surface: Grid.filled_by(winds.columns, winds.rows, _ => :land(0)),
     latitudes: List.filled(winds.rows, Latitude(0.0)),
@@ -14,7 +14,11 @@ fn schedule_of(winds: Grid<Wind>, wraps: Bool) -> Schedule {
 
   season = Season { days: 90, winds: :by_cell(winds) }
   felt = felt_heights(flat, smoothing_km: 0.0)
-  Schedule.of(flat.surface, season.winds, routes.plan(flat, felt, season, Physics {}))
+  routes.plan(flat, felt, season, Physics {})
+}
+
+fn schedule_of(winds: Grid<Wind>, wraps: Bool) -> Schedule {
+  Schedule.of(winds, routes_of(winds, wraps))
 }
 
 // For a map of three columns and two rows.
@@ -52,26 +56,16 @@ test "one pass carries water around the world in a westerly that wavers" {
   expect schedule_of(winds, wraps: true).reach(top_row) == 100
 }
 
-table Compass | columns: Int | rows: Int {
-  east        | 1            | 0
-  west        | -1           | 0
-  north       | 0            | -1
-  south       | 0            | 1
-}
-
-fn blows(wind: Wind, toward: Compass) -> Bool {
-  wind.east * F64(toward.columns) - wind.north * F64(toward.rows) > 0.0
-}
-
-// Follows the wind at random through cells that all blow partly toward `heading`. The path ends at
-// the map's edge, and doesn't enter a cell whose wind meets it head on.
-fn drift(winds: Grid<Wind>, start: Place, heading: Compass, edit rng: random.Rng) -> List<Size> {
+// Follows the wind at random through cells that all send air toward `heading`, and none the
+// opposite way. The path ends at the map's edge.
+fn drift(map: Grid<Route>, start: Place, heading: Side, edit rng: random.Rng) -> List<Size> {
   var path = List<Size>(), here = start
-  while blows(winds.at(here), heading) {
-    path.push(winds.index(here))
-    step = rng.choice(Compass.all.filter(way => blows(winds.at(here), way))) else break
+  while map.has(here)
+      and map.at(here).takes(heading)
+      and not map.at(here).takes(heading.opposite()) {
+    path.push(map.index(here))
+    step = rng.choice(Side.all.filter(side => map.at(here).takes(side))) else break
     here = Place { column: here.column + step.columns, row: here.row + step.rows }
-    if not (winds.has(here) and blows(winds.at(here), step)) { break }
   }
 
   path
@@ -88,9 +82,10 @@ test "one pass carries water for as long as it keeps a heading, in any winds" (
   })
 
   schedule = schedule_of(winds, wraps)
+  map = try Grid.from_cells(winds.columns, winds.rows, routes_of(winds, wraps))
   for cell in 0..winds.cells.size {
-    for heading in Compass.all {
-      path = drift(winds, winds.place(cell), heading, edit rng)
+    for heading in Side.all {
+      path = drift(map, winds.place(cell), heading, edit rng)
       expect schedule.reach(path) == path.size
     }
   }

@@ -1,9 +1,9 @@
 // Carries water along one season's routes, a whole unit at a time.
 
 import ./flow { Flow, dry_cell_is_skipped, dry_cells_are_skipped }
-import ./routes { Hop, Route }
+import ./routes { Fork, Hop, Route }
 import ./schedule { Schedule }
-import ./share { Units, part_of }
+import ./share { Units, part_of, whole }
 
 // Where the water ended up. The lists have an item for each cell.
 pub data Outcome { rain: List<Units>, aloft: List<Units>, blown_off: Units }
@@ -49,6 +49,8 @@ pub fn dry(cell_count: Size) -> List<Units> {
   List.filled(cell_count, Units(0))
 }
 
+const lookahead = 16
+
 fn Outcome.empty_group(edit self, edit water: [Units], cells: [u32], routes: [Route]) {
   claim @total() + water.sum() == (old self).total() + (old water).sum()
   claim @flow(water) == (old self).flow(old water).drained(cells, routes)
@@ -70,6 +72,8 @@ fn Outcome.empty_group(edit self, edit water: [Units], cells: [u32], routes: [Ro
         dry_cell_is_skipped(@flow(water), cell, routes)
       }
 
+      // A sweep by columns jumps through memory, and would wait for each route.
+      if cells.get(at + lookahead) is some(later) { routes.prefetch(later) }
       if water[cell] > 0 { @empty_cell(edit water, cell, routes) }
     }
   }
@@ -94,8 +98,22 @@ fn Outcome.empty_cell(edit self, edit water: [Units], cell: Size, routes: [Route
 
   leaving = arrived - rained - aloft
   zonal = part_of(leaving, route.zonal)
-  @send(edit water, zonal, route.east_west)
-  @send(edit water, leaving - zonal, route.north_south)
+  @divide(edit water, zonal, route.east_west)
+  @divide(edit water, leaving - zonal, route.north_south)
+}
+
+fn Outcome.divide(edit self, edit water: [Units], units: Units, fork: Fork) {
+  claim @total() + water.sum() == (old self).total() + (old water).sum() + units
+  claim water.sum() <= (old water).sum() + units
+  claim @flow(water) == (old self).flow(old water).divided(units, fork)
+
+  // Nearly all air takes just one side of a fork, and skipping the other saves time.
+  if fork.share == whole { return @send(edit water, units, fork.first) }
+  if fork.share == 0 { return @send(edit water, units, fork.second) }
+
+  first = part_of(units, fork.share)
+  @send(edit water, first, fork.first)
+  @send(edit water, units - first, fork.second)
 }
 
 fn Outcome.send(edit self, edit water: [Units], units: Units, hop: Hop) {

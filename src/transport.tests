@@ -1,4 +1,4 @@
-import ./share { whole }
+fn only(hop: Hop) -> Fork { Fork { share: whole, first: hop, second: :off_map } }
 
 // A tenth falls, a ninth of the rest stays, and all that's left goes east or west.
 fn toward(hop: Hop) -> Route {
@@ -6,8 +6,8 @@ fn toward(hop: Hop) -> Route {
     rained: whole / 10,
     aloft: whole / 9,
     zonal: whole,
-    east_west: hop,
-    north_south: :off_map,
+    east_west: only(hop),
+    north_south: only(:off_map),
   }
 }
 
@@ -22,8 +22,15 @@ test "water is passed downwind, and what a climb drops falls on the cell that's 
 }
 
 test "a slanting wind splits the water between two neighbors" {
-  slanting = Route { ..toward(:to(0, 0)), zonal: whole / 4, north_south: :to(1, 0) }
+  slanting = Route { ..toward(:to(0, 0)), zonal: whole / 4, north_south: only(:to(1, 0)) }
   expect carry_as_one_group([toward(:off_map), toward(:off_map), slanting], [0, 0, 1000]).rain
+    == [20, 60, 100]
+}
+
+test "winds that part send the water both ways" {
+  east_west = Fork { share: whole / 4, first: :to(0, 0), second: :to(1, 0) }
+  parting = Route { ..toward(:off_map), east_west }
+  expect carry_as_one_group([toward(:off_map), toward(:off_map), parting], [0, 0, 1000]).rain
     == [20, 60, 100]
 }
 

@@ -31,7 +31,7 @@ pub fn Weather.of<Sea: Owned>(
   warmths = routes.warmths(world, season, physics)
   planned = routes.plan(world, felt, Season { ..season, winds }, physics)
   Weather {
-    schedule: Schedule.of(world.surface, winds, planned),
+    schedule: Schedule.of(world.surface, planned),
     routes: planned,
     evaporation: warmths.map(warmth => physics.evaporation(warmth, season.days)),
   }

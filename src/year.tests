@@ -7,7 +7,8 @@ import ./world { Latitude, Wind }
 // On a map of one cell, half the water falls, a quarter stays and a quarter leaves.
 fn showery(evaporation: Units) -> Weather {
   half: u32 = whole / 2
-  route = Route { rained: half, aloft: half, zonal: 0, east_west: :off_map, north_south: :off_map }
+  away = routes.Fork { share: 0, first: :off_map, second: :off_map }
+  route = Route { rained: half, aloft: half, zonal: 0, east_west: away, north_south: away }
   schedule = Schedule { cells: [0], group_ends: [1] }
   Weather { routes: [route], schedule, evaporation: [evaporation] }
 }

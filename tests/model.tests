@@ -100,6 +100,33 @@ fn wind(season: Season, cell: Int) -> (F64, F64) {
   }
 }
 
+// Each is a step to the right and a step down.
+const steps = [(1, 0), (-1, 0), (0, -1), (0, 1)]
+
+fn speed_along(season: Season, cell: Int, right: Int, down: Int) -> F64 {
+  (east, north) = wind(season, cell)
+  east * F64(right) - north * F64(down)
+}
+
+// Returns how fast air leaves a cell with each of the steps, which is negative where it enters.
+fn Scene.speeds_out(self, season: Season, cell: Int) -> [F64; 4] {
+  var speeds = [0.0; 4], spare = [0.0; 4]
+  for way, (right, down) in steps {
+    own = speed_along(season, cell, right, down)
+    if @beside(cell, right, down) is some(next) {
+      speeds[way] = 0.5 * own + 0.5 * speed_along(season, next, right, down)
+    } else {
+      speeds[way] = own
+      spare[way] =
+        0.5 * (own - speed_along(season, @beside(cell, -right, -down) else cell, right, down))
+    }
+  }
+
+  // A wind that gains toward the map's edge goes on gaining, as far as keeps air from piling up.
+  for way in 0..4 { speeds[way] += max(min(spare[way], -speeds.sum()), 0.0) }
+  speeds
+}
+
 // The lists have millimeters of water for each cell, and `rain` has one of those for each season.
 data Model {
   moving: List<F64>,
@@ -144,12 +171,9 @@ fn Model.spread(
   mm: F64,
 ) {
   season = scene.seasons[number]
-  (east, north) = wind(season, cell)
-  leaving = east.abs() + north.abs()
-  entering = max(wind(season, scene.beside(cell, -1, 0) else cell).0, 0.0)
-    - min(wind(season, scene.beside(cell, 1, 0) else cell).0, 0.0)
-    + max(wind(season, scene.beside(cell, 0, 1) else cell).1, 0.0)
-    - min(wind(season, scene.beside(cell, 0, -1) else cell).1, 0.0)
+  speeds = scene.speeds_out(season, cell)
+  leaving = speeds.sum(speed => max(speed, 0.0))
+  entering = speeds.sum(speed => max(-speed, 0.0))
 
   // Each fate is weighed as the speed that would cross a cell in the time that it takes.
   one_day = 1000.0 * scene.world.cell_km / 86_400.0
@@ -159,12 +183,9 @@ fn Model.spread(
   @rain[number][cell] += per_speed * raining
   @aloft[cell] += per_speed * staying
 
-  for (downwind, speed) in [
-    (scene.beside(cell, if east > 0.0 { 1 } else { -1 }, 0), east),
-    (scene.beside(cell, 0, if north > 0.0 { -1 } else { 1 }), north),
-  ] {
-    sent = per_speed * speed.abs()
-    if downwind is some(next) {
+  for way, (right, down) in steps {
+    sent = per_speed * max(speeds[way], 0.0)
+    if scene.beside(cell, right, down) is some(next) {
       // What the air gains by going downhill doesn't count.
       climb = max(felt_km[next] - felt_km[cell], 0.0)
       by_latitude =

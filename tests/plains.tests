@@ -72,8 +72,8 @@ fn rain_in_turning_wind(hills: Height) -> Int {
 }
 
 test "a wind that turns over hills brings no more rain back" {
-  expect rain_in_turning_wind(0) == 35_973
-  expect rain_in_turning_wind(400) <= 35_973
+  expect rain_in_turning_wind(0) == 14_936
+  expect rain_in_turning_wind(400) <= 14_936
 }
 
 test "the README's example gets the rain that it prints" {

@@ -50,12 +50,12 @@ fn rain_inland(crosswind: F64, physics: Physics = Physics {}) -> List<Int> {
 
 test "a little crosswind doesn't turn a plain into a desert" {
   rain = rain_inland(crosswind: 1.0)
-  expect are_about([rain.sum() / 100, try rain.min(), try rain.max()], [560_396, 531_975, 609_872])
+  expect are_about([rain.sum() / 100, try rain.min(), try rain.max()], [557_408, 534_360, 600_052])
   expect rain_inland(crosswind: 0.0).all(units => units == 555_386)
 }
 
 test "with no smoothing, every meeting of winds counts" {
-  expect rain_inland(crosswind: 1.0, physics: smoothed_over(0.0)).sum() == 1_099_202
+  expect rain_inland(crosswind: 1.0, physics: smoothed_over(0.0)).sum() == 3_704_700
   expect rain_inland(crosswind: 0.0, physics: smoothed_over(0.0)).all(units => units == 555_386)
 }
 
@@ -64,7 +64,7 @@ test "the rain where two belts of wind meet is spread over many cells" {
   winds = by_cell(world, place => Wind { east: if place.column < 750 { 5.0 } else { -5.0 } })
   climate = year_of(world, winds)
   rain = [600, 700, 749].map(column => Int(climate.rain(at(column))))
-  expect are_about(rain, [621_788, 5_239_147, 4_861_657])
+  expect are_about(rain, [621_788, 5_236_079, 3_140_903])
 }
 
 test "noise in a wind from any side neither dries an island nor floods it" (seed: u64) {
@@ -96,16 +96,16 @@ fn rain_on_five_cells(wraps: Bool, physics: Physics = Physics {}) -> List<Int> {
 }
 
 test "a cell that's off the map, or exactly the setting away, isn't near" {
-  expect are_about(rain_on_five_cells(wraps: false), [49_754, 381_259, 206_110, 348_953, 36_811])
+  expect are_about(rain_on_five_cells(wraps: false), [221_702, 296_823, 284_040, 155_867, 38_481])
 }
 
 test "a setting of no more than a cell's side leaves the winds as they're given" {
   expect rain_on_five_cells(wraps: false, physics: smoothed_over(each(100.0, 0.0)))
-    == [37_611, 798_064, 397_987, 11_302, 351_431]
+    == [427_565, 602_944, 26_050, 153_607, 386_047]
 }
 
 test "on a map that wraps, cells are near across the edge, and each counts once" {
-  expect are_about(rain_on_five_cells(wraps: true), [468_097, 86_432, 369_681, 625_886, 43_393])
+  expect are_about(rain_on_five_cells(wraps: true), [175_637, 168_073, 994_602, 138_830, 112_412])
 
   all_near = rain_on_five_cells(wraps: true, physics: smoothed_over(1000.0))
   expect are_about(all_near, [346_890, 330_766, 315_388, 300_726, 286_750])
@@ -117,7 +117,7 @@ test "the cells that are near make a square" {
     if place == at(1, 1) { Wind { east: 36.0, north: 18.0 } } else { Wind {} }
   })
 
-  expected = [3040, 42_918, 5071, 86_432, 192_662, 12_465, 33_521, 278_998, 10_676]
+  expected = [3599, 6093, 6772, 55_776, 15_505, 12_722, 294_179, 63_547, 13_395]
   expect are_about(rain_by_cell(world, winds, smoothed_over(120.0)), expected)
 }
 
