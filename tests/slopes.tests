@@ -1,6 +1,7 @@
 // Slanting winds over slopes, which wring water out only where the air really cools.
 
-import rainshadow { Climate, Grid, Latitude, Place, Surface, World }
+import rainshadow { Climate, Grid, Latitude, Physics, Place, Season, Surface, Wind, World }
+import random
 import ./maps { at, blowing }
 
 const side = 300
@@ -52,4 +53,57 @@ test "a warmer latitude offsets a slanting wind's climb" {
   latitudes = List<Latitude>.filled_by(side, row => 67.0 - 27.0 * F64(row) / 299.0)
   climate = year_of(World { surface, latitudes, cell_km: 10.0 }, 6.0, -6.0)
   expect (climate.rain_mm(at(170, 170)) - 364.0).abs() <= 18.2
+}
+
+// Land that rises by so many meters for each cell east and north, with one cell of sea in the
+// corner that the wind comes from.
+data Hillside { columns: Int, rows: Int, sea: Place, latitudes: List<Latitude> }
+
+fn Hillside.climate(self, east_rise: Int, north_rise: Int, winds: Grid<Wind>) -> Climate<Int> {
+  surface = Grid<Surface<Int>>.filled_by(@columns, @rows, place => {
+    if place == @sea { return :sea(0) }
+    :land(east_rise * (place.column - @sea.column) + north_rise * (@sea.row - place.row))
+  })
+
+  world = World { surface, latitudes: @latitudes, cell_km: 50.0 }
+  physics = Physics { evaporation_mm: 1000.0, wind_smoothing_km: 0.0 }
+  Climate.new(world, [Season { days: 365, winds: :by_cell(winds) }], physics)
+}
+
+// The wind keeps its heading, though its speed may differ from cell to cell.
+test "an even slope changes no cell's rain, unless the air cools along its heading" (seed: u64) {
+  var rng = random.new(seed)
+  (east, north) = (rng.between(-9, 9), rng.between(-9, 9))
+  (columns, rows, is_gusty) = (2 + rng.below(6), 2 + rng.below(6), rng.chance(0.3))
+  winds = Grid<Wind>.filled_by(columns, rows, _ => {
+    gust = if is_gusty { 1 + rng.below(3) } else { 1 }
+    Wind { east: F64(gust * east), north: F64(gust * north) }
+  })
+
+  (middle, span) = (F64(rng.between(-45, 45)), F64(rng.between(-2, 2) * rows))
+  hillside = Hillside {
+    columns,
+    rows,
+    sea: at(if east < 0 { columns - 1 } else { 0 }, if north < 0 { 0 } else { rows - 1 }),
+    latitudes: rainshadow.latitudes_between(middle + span / 2.0, middle - span / 2.0, rows),
+  }
+
+  // The wind is along the contours, unless the slope is tilted.
+  (steepness, tilt) = (rng.between(-50, 50), rng.below(3) * rng.below(100))
+  east_rise = steepness * north + rng.between(-tilt, tilt)
+  north_rise = -steepness * east + rng.between(-tilt, tilt)
+  (plain, slope) = (hillside.climate(0, 0, winds), hillside.climate(east_rise, north_rise, winds))
+
+  cooling = 0.0065 * F64(east * east_rise + north * north_rise)
+  warmings = List.filled_by(rows - 1, row => {
+    F64(north) * (plain.celsius(at(0, row)) - plain.celsius(at(0, row + 1)))
+  })
+
+  if cooling <= 0.0 or warmings.all(warming => cooling <= warming) {
+    for cell in 0..columns * rows {
+      expect slope.rain(winds.place(cell)) == plain.rain(winds.place(cell))
+    }
+  } else if warmings.all(warming => cooling > warming + 0.001) {
+    expect slope.budget().rained > plain.budget().rained
+  }
 }
