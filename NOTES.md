@@ -1,5 +1,8 @@
 # Notes
 
+## Open questions
+- Should smoothing keep a wind's or a slope's trend at the map's edge? It only counts the cells on the map, so it flattens both there. An eddy that runs off the map can then get half as much rain again within `wind_smoothing_km` of the edge, and a slope isn't felt as even within `height_smoothing_km` of it.
+
 ## Rules that must always hold
 1. No water appears or vanishes: the whole units that evaporated equal those rained out, still aloft and blown off the map, and none of those is negative.
 2. Rising air never drops a smaller share of its water than it would over level ground. Climbs go by felt heights.
@@ -12,6 +15,7 @@
 9. A felt height is rounded by a centimeter at most. Where all the near cells have one height, it's exactly that.
 10. No season gives a place less rain for each 30 days than its driest month.
 11. Where as much air leaves a patch as enters it, the prevailing winds add no rain.
+12. On an even slope, air drops just the share that it would over level ground if, along the wind's own heading, it keeps its felt height, goes downhill, or warms by latitude as much as the climb cools it. Rule 3 outranks this on a step along the map's edge from water, or from land that's felt as lower than it is.
 
 ## Other rules
 - Water cells have biomes too, and need a row of their own in the table. A table with no row for water has them reported as missing.
@@ -24,6 +28,7 @@
 - A wind toward the north blows toward row 0, even if the latitudes are listed from south to north.
 - Whether a cell is near goes by the product as floats give it. Three cells of 0.3 km come to a hair under 0.9, so they're within a `wind_smoothing_km` of 0.9, and a `height_smoothing_km` of 0.9 makes n 4.
 - Winds that differ are averaged in steps of 2^−53 m/s, so a mean that's slower than that is a calm.
+- A step's heading is that of the mean of the two cells' prevailing winds, with each part rounded down to a step of 2^−53 m/s, but never to a calm.
 - Felt heights are kept in whole micrometers, and are less than two of those below the exact mean.
 - The share that a chill drops is rounded down to parts in 2^30, but the slightest chill drops one part.
 - Land and water of the same height and latitude are equally warm. Warmth is kept to four decimal places.

@@ -1,10 +1,11 @@
-// Proves the rule about rising air of the water itself, on the routes that a season really has.
+// Proves the rules about rising air and even slopes, on the routes that a season really has.
 
 part of flow
 
 // Whatever water leaves a cell for one that's felt as higher, the rain on that cell grows by at
-// least what the same air would drop if the two were level. The rest travels on from there. Unless
-// the latitude is warmer there, even a climb of a micrometer drops some share.
+// least what the same air would drop if the two were level. The rest travels on from there. If the
+// wind blows straight there, and the latitude is no warmer, even a climb of a micrometer drops some
+// share.
 pub proof fn rising_air_rains_on_the_slope(
   world: World<Int>,
   felt: Grid<FeltHeight>,
@@ -22,18 +23,107 @@ pub proof fn rising_air_rains_on_the_slope(
   require flow.rain.size == surface.cells.size, flow.moving.size == surface.cells.size
 
   claim if plan(world, felt, season, physics) returns routes {
-    hop = routes[cell].hop(side)
+    step = routes[cell].hop(side)
     level = felt.cells[cell]
-    if hop is :to(next, on_slope) and felt.cells[next] >= level {
+    if step is :to(next, on_slope) and felt.cells[next] >= level {
       here = physics.sea_level_warmth(world.latitudes[surface.place(cell).row], season.sun_latitude)
       there =
         physics.sea_level_warmth(world.latitudes[surface.place(next).row], season.sun_latitude)
-      if_level = physics.share_dropped(here, there, climb: 0)
-      after = flow.crossed(units, hop)
+      if_level = physics.share_dropped(here, there, lift: 0)
+      wind = wind_between(season.winds, surface.place(cell), surface.place(next))
+      after = flow.crossed(units, step)
       dropped = after.rain[next] - flow.rain[next]
       dropped >= nearest_part(units, if_level)
         and after.moving[next] == flow.moving[next] + units - dropped
-        and if felt.cells[next] > level and there <= here { on_slope > 0 }
+        and if felt.cells[next] > level and there <= here and blows_straight_out(wind, side) {
+          on_slope > 0
+        }
+    }
+  }
+
+  if plan(world, felt, season, physics) returns routes
+      and neighbor(world, surface.place(cell), side) is some(there) {
+    sea_level = row_warmths(world.latitudes, season, physics)
+    here = surface.place(cell)
+    prove if hop(world, felt, sea_level, season.winds, physics, here, side) returns planned {
+      routes[cell].hop(side) == planned
+    }
+
+    prove surface.place(surface.index(there)) == there
+    if routes[cell].hop(side) is :to(_, on_slope) {
+      if_level = physics.share_dropped(sea_level[here.row], sea_level[there.row], lift: 0)
+      prove on_slope >= if_level
+      share.rounding_keeps_order(units, units, on_slope, if_level)
+    }
+  }
+}
+
+// The felt ground rises by so many micrometers for each cell east and north.
+pub spec data Slope { east: Int, north: Int }
+
+// The cell has four neighbors, and they all lie on the slope.
+spec fn Slope.surrounds(self, here: Place, world: World<Int>, felt: Grid<FeltHeight>) -> Bool {
+  every side: Side {
+    neighbor(world, here, side) is some(there)
+      and felt.at(there) - felt.at(here) == side.columns * @east - side.rows * @north
+  }
+}
+
+// Whether a wind keeps its height, goes downhill, or warms by latitude as much as its climb cools
+// it.
+spec fn Slope.spares(self, wind: Wind, row: Int, sea_level: [Int]) -> Bool {
+  east = if wind.east < 0.0 { -ticks(wind.east) } else { ticks(wind.east) }
+  north = if wind.north < 0.0 { -ticks(wind.north) } else { ticks(wind.north) }
+  climb = east * @east + north * @north
+  warming =
+    north.abs() * (sea_level[if wind.north < 0.0 { row + 1 } else { row - 1 }] - sea_level[row])
+
+  // A climb of a micrometer cools air by 65 millionths of Warmth's unit.
+  climb <= 0 or 65 * climb <= 1_000_000 * warming
+}
+
+// On an even slope, air that doesn't cool along the wind's own heading drops just the share that it
+// would over level ground.
+pub proof fn an_even_slope_only_wrings_out_cooling_air(
+  world: World<Int>,
+  felt: Grid<FeltHeight>,
+  season: Season,
+  physics: Physics,
+  slope: Slope,
+  here: Place,
+  side: Side,
+) {
+  require world.surface.has(here), world.latitudes.size == world.surface.rows
+  require felt.columns == world.surface.columns, felt.rows == world.surface.rows
+  require slope.surrounds(here, world, felt)
+
+  claim if plan(world, felt, season, physics) returns routes
+      and row_warmths(world.latitudes, season, physics) returns sea_level
+      and neighbor(world, here, side) is some(there)
+      and slope.spares(wind_between(season.winds, here, there), here.row, sea_level) {
+    routes[felt.index(here)].hop(side) is :to(_, dropped)
+      and dropped == physics.share_dropped(sea_level[here.row], sea_level[there.row], lift: 0)
+  }
+
+  if row_warmths(world.latitudes, season, physics) returns sea_level
+      and neighbor(world, here, side) is some(there)
+      and wind_between(season.winds, here, there) returns wind {
+    prove if Heading.of(world, felt, sea_level, here, wind) returns heading {
+      heading.east_west.rise == if wind.east < 0.0 { -slope.east } else { slope.east }
+    }
+
+    prove if Heading.of(world, felt, sea_level, here, wind) returns heading {
+      heading.north_south.rise == if wind.north < 0.0 { -slope.north } else { slope.north }
+    }
+
+    prove if slope.spares(wind, here.row, sea_level)
+        and Heading.of(world, felt, sea_level, here, wind) returns heading {
+      heading.cooling() <= 0
+    }
+
+    prove if plan(world, felt, season, physics) returns routes
+        and hop(world, felt, sea_level, season.winds, physics, here, side) returns planned {
+      routes[felt.index(here)].hop(side) == planned
     }
   }
 }

@@ -3,13 +3,14 @@
 
 part climbs
 
-import ./grid { Grid }
+import ./grid { Grid, Place }
+import ./lift { Heading, blows_straight_out, ticks }
 import ./physics { Physics }
-import ./routes { Fork, Hop, Route, plan }
+import ./routes { Fork, Hop, Route, hop, plan, row_warmths }
 import ./schedule { Schedule }
 import ./share { Units, nearest_part }
-import ./sides { Side }
-import ./world { FeltHeight, Season, World }
+import ./sides { Side, neighbor, wind_between }
+import ./world { FeltHeight, Season, Wind, World }
 
 // The units at each cell that are still on the move, that have fallen, and that will stay aloft.
 pub spec data Flow { moving: [Int], rain: [Int], aloft: [Int] }

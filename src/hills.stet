@@ -4,13 +4,14 @@
 import ./drier { TwoMaps, carrying_keeps_order, drops_no_less, is_no_wetter, is_steeper }
 import ./flow { Flow }
 import ./grid { Grid, Place }
-import ./physics { Physics, SeaLevelWarmth }
-import ./routes { hills_only_take_water, hop, is_felt_as_raised, plan, row_warmths }
+import ./lift { Heading, lift_toward, rise_toward }
+import ./physics { Physics, SeaLevelWarmth, rising_air_never_drops_less }
+import ./routes { hop, plan, row_warmths }
 import ./schedule { Schedule }
 import ./share { Units }
-import ./sides { Side, neighbor }
+import ./sides { Side, neighbor, wind_between }
 import ./smoothing { prevailing }
-import ./world { FeltHeight, Height, Season, Surface, World, per_meter }
+import ./world { FeltHeight, Height, Season, Surface, Winds, World, per_meter }
 import ./year { Weather, flow_from, moistened, weathers_of }
 
 // The two worlds are the same but for some land that's higher in `hilly`. In `plain`, all the land
@@ -33,6 +34,12 @@ spec fn is_raised_plain(before: Surface<Int>, after: Surface<Int>, level: Height
     :land(height) => height == level and after is :land(raised) and raised >= level
     :sea(_) | :lake(_, _) => before.height() <= level and after == before
   }
+}
+
+// Whether `before` can be a felt height on a plain at this level, and `after` the same cell's once
+// hills are raised. Lower water makes a hollow in the plain, which the hills have to leave alone.
+pub spec fn is_felt_as_raised(before: Int, after: Int, level: Int) -> Bool {
+  if before == level { after >= level } else { before < level and after == before }
 }
 
 // A plain without its hills and with them, and the heights that the air feels on each.
@@ -83,51 +90,109 @@ proof fn hills_only_steepen_routes(raising: Raising, season: Season, physics: Ph
     prove every cell in 0..gentle.size { is_steeper(steep[cell], gentle[cell], is_spared) } by {
       sea_level = row_warmths(plain.latitudes, season, physics)
       here = plain.surface.place(cell)
-      hills_only_steepen_a_hop(raising, sea_level, physics, here, :east)
-      hills_only_steepen_a_hop(raising, sea_level, physics, here, :west)
-      hills_only_steepen_a_hop(raising, sea_level, physics, here, :north)
-      hills_only_steepen_a_hop(raising, sea_level, physics, here, :south)
+      hills_only_steepen_a_hop(raising, sea_level, season.winds, physics, here, :east)
+      hills_only_steepen_a_hop(raising, sea_level, season.winds, physics, here, :west)
+      hills_only_steepen_a_hop(raising, sea_level, season.winds, physics, here, :north)
+      hills_only_steepen_a_hop(raising, sea_level, season.winds, physics, here, :south)
     }
   }
 }
 
+// With hills on a plain, no hop lets more of its water through, and no hop drops a larger share on
+// a cell that's felt as it was. So neither a hill's foot nor anything beyond it can gain rain.
 proof fn hills_only_steepen_a_hop(
   raising: Raising,
   sea_level: [SeaLevelWarmth],
+  winds: Winds,
   physics: Physics,
   here: Place,
   side: Side,
 ) {
-  require raising.fills_no_hollow(),
-    raising.plain.surface.has(here),
-    sea_level.size == raising.plain.surface.rows
-  claim if hop(
-    raising.felt_plain,
-    sea_level,
-    physics,
-    here,
-    neighbor(raising.plain, here, side),
-  ) returns gentle
-      and hop(
-        raising.felt_hilly,
-        sea_level,
-        physics,
-        here,
-        neighbor(raising.hilly, here, side),
-      ) returns steep {
+  spec (plain, hilly) = (raising.plain, raising.hilly)
+
+  require raising.fills_no_hollow(), plain.surface.has(here), sea_level.size == plain.surface.rows
+
+  claim if hop(plain, raising.felt_plain, sea_level, winds, physics, here, side) returns gentle
+      and hop(hilly, raising.felt_hilly, sea_level, winds, physics, here, side) returns steep {
     drops_no_less(steep, gentle, raising.spared())
   }
 
-  if neighbor(raising.plain, here, side) is some(there) {
-    hills_only_take_water(
-      raising.felt_plain,
-      raising.felt_hilly,
-      raising.level * per_meter,
-      sea_level,
-      physics,
-      here,
-      there,
-    )
+  if neighbor(plain, here, side) is some(there) {
+    (before, after) = (sea_level[here.row], sea_level[there.row])
+    if lift_toward(plain, raising.felt_plain, sea_level, winds, here, there, side) returns low
+        and lift_toward(
+          hilly, raising.felt_hilly, sea_level, winds, here, there, side,
+        ) returns high {
+      hills_only_lift_air(raising, sea_level, winds, here, there, side)
+      rising_air_never_drops_less(physics, before, after, low, high, 0)
+    }
+  }
+}
+
+proof fn hills_only_lift_air(
+  raising: Raising,
+  sea_level: [SeaLevelWarmth],
+  winds: Winds,
+  here: Place,
+  there: Place,
+  side: Side,
+) {
+  spec (plain, hilly, felt_plain, felt_hilly) =
+    (raising.plain, raising.hilly, raising.felt_plain, raising.felt_hilly)
+
+  require raising.fills_no_hollow(), plain.surface.has(here), neighbor(plain, here, side) == there
+
+  claim if lift_toward(plain, felt_plain, sea_level, winds, here, there, side) returns low
+      and lift_toward(hilly, felt_hilly, sea_level, winds, here, there, side) returns high {
+    if felt_hilly.at(there) == felt_plain.at(there) { high == low } else { high >= low }
+  }
+
+  // Air is only lifted on the plain as it leaves a hollow.
+  depth = raising.level * per_meter - felt_plain.at(here)
+  prove is_felt_as_raised(felt_plain.at(here), felt_hilly.at(here), raising.level * per_meter)
+  prove is_felt_as_raised(felt_plain.at(there), felt_hilly.at(there), raising.level * per_meter)
+  if depth > 0
+      and wind_between(winds, here, there) returns wind
+      and Heading.of(plain, felt_plain, sea_level, here, wind) returns gentle
+      and Heading.of(hilly, felt_hilly, sea_level, here, wind) returns steep {
+    hills_only_raise_a_rim(raising, here, if wind.east < 0.0 { :west } else { :east })
+    hills_only_raise_a_rim(raising, here, if wind.north < 0.0 { :south } else { :north })
+    a_higher_rim_only_lifts_its_own_leg(gentle, steep, depth, side)
+  }
+}
+
+proof fn hills_only_raise_a_rim(raising: Raising, here: Place, side: Side) {
+  require raising.fills_no_hollow(), raising.plain.surface.has(here)
+
+  spec depth = raising.level * per_meter - raising.felt_plain.at(here)
+
+  claim if depth > 0
+      and rise_toward(raising.plain, raising.felt_plain, here, side) returns before
+      and rise_toward(raising.hilly, raising.felt_hilly, here, side) returns after {
+    is_felt_as_raised(before, after, depth)
+  }
+}
+
+proof fn a_higher_rim_only_lifts_its_own_leg(
+  gentle: Heading,
+  steep: Heading,
+  depth: Int,
+  side: Side,
+) {
+  require steep.warming == gentle.warming
+  require steep.east_west.speed == gentle.east_west.speed,
+    steep.north_south.speed == gentle.north_south.speed
+  require is_felt_as_raised(gentle.east_west.rise, steep.east_west.rise, depth)
+  require is_felt_as_raised(gentle.north_south.rise, steep.north_south.rise, depth)
+
+  spec is_spared = if side is :east | :west {
+    steep.east_west == gentle.east_west
+  } else {
+    steep.north_south == gentle.north_south
+  }
+
+  claim if gentle.lift(side) returns low and steep.lift(side) returns high {
+    if is_spared { high == low } else { high >= low }
   }
 }
 

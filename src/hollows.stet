@@ -2,10 +2,9 @@
 // of the hollow that the water makes in the felt plain. That's what hills.stet starts from.
 
 import ./grid { Grid, Place }
-import ./hills { Raising, is_plain_with_hills }
+import ./hills { Raising, is_felt_as_raised, is_plain_with_hills }
 import ./means { Reach, grid_mean, mean_is_between, mean_is_local }
 import ./relief { are_means_of, own_heights }
-import ./routes { is_felt_as_raised }
 import ./world { FeltHeight, Height, World, per_meter }
 
 pub spec fn is_near_a_hill(

@@ -42,10 +42,10 @@ pub type SeaLevelWarmth = Int where -200 * per_degree <= it <= 200 * per_degree
 
 pub const per_degree = 10_000
 
-// How far air rises from one felt height to another, in micrometers.
-pub type Climb = Int where 0 <= it <= 200_000 * per_meter
+// How much air cools, in millionths of Warmth's units, so that a climb of a micrometer counts.
+pub type Chill = Int where 0 <= it <= 200_000 * per_meter * chill_per_meter
 
-const chill_per_meter = 65  // 6.5 °C a kilometer, as in the standard atmosphere.
+pub const chill_per_meter = 65  // 6.5 °C a kilometer, as in the standard atmosphere.
 
 // Land and sea are slow to warm, so the warmest latitude only goes this much of the way to the sun.
 const sun_following = 0.5
@@ -77,30 +77,31 @@ internal fn Physics.evaporation(self, warmth: Warmth, days: Days) -> Units {
 }
 
 // Returns the share of its water that air drops as it goes between latitudes of these warmths.
-// Climbing and moving toward a pole both chill it, so this one rule covers both.
+// Moving toward a pole chills it, and so does the ground's `lift`. A warmer latitude has already
+// been taken off that.
 internal fn Physics.share_dropped(
   self,
   before: SeaLevelWarmth,
   after: SeaLevelWarmth,
-  climb: Climb,
+  lift: Chill,
 ) -> Share {
-  claim (result > 0) == (after * per_meter - chill_per_meter * climb < before * per_meter)
+  claim (result > 0) == (after < before or lift > 0)
 
-  chill = (before - after) * per_meter + chill_per_meter * climb
-  if chill <= 0 { return 0 }
+  chill = max(before - after, 0) * per_meter + lift
+  if chill == 0 { return 0 }
 
   // Every climb counts, even one of a few micrometers, whose share would round down to nothing.
   Share(max(i128(whole) * chill / (chill + @halving_degrees * per_degree * per_meter), 1))
 }
 
-// Air that climbs further drops at least as large a share, and at least as many units. Level ground
-// is the case where `low` is 0.
+// Air that's lifted further drops at least as large a share, and at least as many units. Level
+// ground is the case where `low` is 0.
 pub proof fn rising_air_never_drops_less(
   physics: Physics,
   before: SeaLevelWarmth,
   after: SeaLevelWarmth,
-  low: Climb,
-  high: Climb,
+  low: Chill,
+  high: Chill,
   water: Units,
 ) {
   require low <= high
@@ -111,8 +112,8 @@ pub proof fn rising_air_never_drops_less(
   claim on_high >= on_low
   claim part_of(water, on_high) >= part_of(water, on_low)
 
-  by_latitude = (before - after) * per_meter
-  (less, more) = (by_latitude + chill_per_meter * low, by_latitude + chill_per_meter * high)
+  by_latitude = max(before - after, 0) * per_meter
+  (less, more) = (by_latitude + low, by_latitude + high)
   if less > 0 {
     more_chill_drops_no_less(less, more, physics.halving_degrees * per_degree * per_meter)
   }

@@ -19,20 +19,21 @@ test "a warm sea gives up more than a cold one, and a frozen one nothing" {
 }
 
 test "only a chill wrings water out" {
-  expect earth.share_dropped(20_0000, 5_0000, climb: 0) == whole / 2
-  expect earth.share_dropped(20_0000, each(20_0000, 30_0000), climb: 0) == 0
+  expect earth.share_dropped(20_0000, 5_0000, lift: 0) == whole / 2
+  expect earth.share_dropped(20_0000, each(20_0000, 30_0000), lift: 0) == 0
 }
 
-test "a climb's chill adds to a colder latitude's, and a warmer latitude offsets it" {
+test "a lift's chill adds to a colder latitude's" {
   // Climbing 2 km chills air by 13 degrees.
-  expect earth.share_dropped(20_0000, 18_0000, climb: 2000 * per_meter) == whole / 2
-  expect earth.share_dropped(7_0000, 20_0000, climb: 2000 * per_meter) == 0
+  expect earth.share_dropped(20_0000, 18_0000, lift: 2000 * per_meter * chill_per_meter)
+    == whole / 2
 }
 
-test "the slightest climb drops some share, and the greatest leaves some" {
+test "the slightest lift drops some share, and the greatest leaves some" {
   physics = Physics { halving_degrees: each(1, 15, 1000) }
-  expect physics.share_dropped(0, 0, climb: 1) > 0
-  expect physics.share_dropped(200_0000, -200_0000, climb: 200_000 * per_meter) < whole
+  expect physics.share_dropped(0, 0, lift: 1) > 0
+  expect physics.share_dropped(200_0000, -200_0000, lift: 200_000 * per_meter * chill_per_meter)
+    < whole
 }
 
 test "any settings give a warmth and an evaporation" (

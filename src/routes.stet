@@ -2,10 +2,11 @@
 // water there is, which is what lets each sea's water be followed by itself.
 
 import ./grid { Grid, Place }
+import ./lift { lift_toward }
 import ./physics { Physics, SeaLevelWarmth, Warmth, rising_air_never_drops_less, warmth_at }
 import ./share { Share }
 import ./sides { Outflow, Side, neighbor }
-import ./world { FeltHeight, Latitude, Season, Wind, World }
+import ./world { FeltHeight, Latitude, Season, Winds, World }
 
 const km_a_day_per_speed = 86.4  // 1 m/s
 
@@ -62,6 +63,22 @@ pub fn plan<Sea: Owned>(
   }
 
   claim every cell, route in result {
+    every side: Side {
+      if hop(
+        world,
+        felt,
+        row_warmths(world.latitudes, season, physics),
+        season.winds,
+        physics,
+        world.surface.place(cell),
+        side,
+      ) returns planned {
+        route.hop(side) == planned
+      }
+    }
+  }
+
+  claim every cell, route in result {
     if Outflow.of(world, season.winds, world.surface.place(cell)) returns outflow {
       follows(route, outflow)
     }
@@ -88,13 +105,13 @@ pub fn plan<Sea: Owned>(
       zonal: share_of_speed(east + west, north + south),
       east_west: Fork {
         share: share_of_speed(east, west),
-        first: hop(felt, sea_level, physics, place, neighbor(world, place, :east)),
-        second: hop(felt, sea_level, physics, place, neighbor(world, place, :west)),
+        first: hop(world, felt, sea_level, season.winds, physics, place, :east),
+        second: hop(world, felt, sea_level, season.winds, physics, place, :west),
       },
       north_south: Fork {
         share: share_of_speed(north, south),
-        first: hop(felt, sea_level, physics, place, neighbor(world, place, :north)),
-        second: hop(felt, sea_level, physics, place, neighbor(world, place, :south)),
+        first: hop(world, felt, sea_level, season.winds, physics, place, :north),
+        second: hop(world, felt, sea_level, season.winds, physics, place, :south),
       },
     }
 
@@ -161,60 +178,24 @@ spec fn leads_to<Sea: Owned>(step: Hop, world: World<Sea>, column: Int, row: Int
   }
 }
 
-pub fn hop(
+pub fn hop<Sea: Owned>(
+  world: World<Sea>,
   felt: Grid<FeltHeight>,
   sea_level: [SeaLevelWarmth],
+  winds: Winds,
   physics: Physics,
   here: Place,
-  next: Place?,
+  side: Side,
 ) -> Hop {
-  // Air that climbs drops at least the share that it would if the next cell were level with this
-  // one.
-  claim if next is some(there) and felt.at(there) >= felt.at(here) {
+  // Air drops at least the share that it would over level ground.
+  claim if neighbor(world, here, side) is some(there) {
     result is :to(_, dropped)
-      and dropped >= physics.share_dropped(sea_level[here.row], sea_level[there.row], climb: 0)
+      and dropped >= physics.share_dropped(sea_level[here.row], sea_level[there.row], lift: 0)
   }
 
-  there = next else return :off_map
+  there = neighbor(world, here, side) else return :off_map
   (before, after) = (sea_level[here.row], sea_level[there.row])
-
-  // A descent counts as level ground. If its warming could offset the chill of a colder latitude,
-  // air would bring more water over a hill than it does across a plain.
-  climb = max(felt.at(there) - felt.at(here), 0)
-  proof rising_air_never_drops_less(physics, before, after, 0, climb, 0)
-  :to(u32(felt.index(there)), physics.share_dropped(before, after, climb))
-}
-
-// Whether `before` can be a felt height on a plain at this level, and `after` the same cell's once
-// hills are raised. Lower water makes a hollow in the plain, which the hills have to leave alone.
-pub spec fn is_felt_as_raised(before: Int, after: Int, level: Int) -> Bool {
-  if before == level { after >= level } else { before < level and after == before }
-}
-
-// With hills on a plain, no hop lets more of its water through, and no hop drops a larger share on
-// a cell that's felt as it was. So neither a hill's foot nor anything beyond it can gain rain.
-pub proof fn hills_only_take_water(
-  plain: Grid<FeltHeight>,
-  hilly: Grid<FeltHeight>,
-  level: FeltHeight,
-  sea_level: [SeaLevelWarmth],
-  physics: Physics,
-  here: Place,
-  there: Place,
-) {
-  require hilly.columns == plain.columns, hilly.rows == plain.rows, sea_level.size == plain.rows
-  require plain.has(here) and is_felt_as_raised(plain.at(here), hilly.at(here), level)
-  require plain.has(there) and is_felt_as_raised(plain.at(there), hilly.at(there), level)
-
-  claim if hop(plain, sea_level, physics, here, there) returns over_plain {
-    if hop(hilly, sea_level, physics, here, there) returns over_hills {
-      over_plain is :to(cell, usual)
-        and over_hills is :to(same_cell, dropped)
-        and same_cell == cell
-        and if hilly.at(there) == plain.at(there) { dropped == usual } else { dropped >= usual }
-    }
-  }
-
-  (low, high) = (max(plain.at(there) - plain.at(here), 0), max(hilly.at(there) - hilly.at(here), 0))
-  rising_air_never_drops_less(physics, sea_level[here.row], sea_level[there.row], low, high, 0)
+  lift = lift_toward(world, felt, sea_level, winds, here, there, side)
+  proof rising_air_never_drops_less(physics, before, after, 0, lift, 0)
+  :to(u32(felt.index(there)), physics.share_dropped(before, after, lift))
 }

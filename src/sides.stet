@@ -51,6 +51,8 @@ pub data Outflow { east: SideSpeed, west: SideSpeed, north: SideSpeed, south: Si
 type SideSpeed = F64 where -2000.0 <= it <= 2000.0
 
 pub fn Outflow.of<Sea: Owned>(world: World<Sea>, winds: Winds, place: Place) -> Outflow {
+  require world.surface.has(place)
+
   // Air only enters a neighbor if one of the two cells' winds blows that way.
   claim every side: Side {
     if result.by(side) > 0.0 and neighbor(world, place, side) is some(there) {
@@ -62,6 +64,10 @@ pub fn Outflow.of<Sea: Owned>(world: World<Sea>, winds: Winds, place: Place) -> 
   claim if is_even_around(world, winds, place) {
     result.piling_up() == 0.0
       and every side: Side { result.by(side) == side.outward(winds.at(place)) }
+  }
+
+  if winds is :everywhere(Wind { east, north }) {
+    return Outflow { east, west: -east, north, south: -north }
   }
 
   var outflow = Outflow {
@@ -103,13 +109,11 @@ pub fn Outflow.piling_up(self) -> F64 { max(-((@east + @west) + (@north + @south
 
 // At the map's edge, the wind is the cell's own.
 fn speed_out<Sea: Owned>(world: World<Sea>, winds: Winds, place: Place, side: Side) -> F64 {
-  require world.surface.has(place)
+  spec own = winds.at(place)
+  spec other = winds.at(neighbor(world, place, side) else place)
 
-  spec own = side.outward(winds.at(place))
-  spec other = side.outward(winds.at(neighbor(world, place, side) else place))
-
-  claim if result > 0.0 { own > 0.0 or other > 0.0 }
-  claim if is_even_around(world, winds, place) { result == own }
+  claim if result > 0.0 { side.outward(own) > 0.0 or side.outward(other) > 0.0 }
+  claim if other == own { result == side.outward(own) }
 
   side.outward(wind_between(winds, place, neighbor(world, place, side) else place))
 }

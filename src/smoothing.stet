@@ -6,7 +6,7 @@ import ./world { Kilometers, Speed, Wind, Winds }
 
 // Speeds are added up in whole ticks. Totals of floats would carry rounding from all over the map,
 // and so could stir a calm, or take a mean past the fastest Speed.
-const ticks_per_speed = F64(1 << 53)
+pub const ticks_per_speed = F64(1 << 53)
 
 // Gives each cell the mean of the winds of the cells that are near it.
 pub fn prevailing(

@@ -127,6 +127,61 @@ fn Scene.speeds_out(self, season: Season, cell: Int) -> [F64; 4] {
   speeds
 }
 
+// Returns the cells that a step starts and ends at. One that would leave the map is taken a cell
+// back.
+fn Scene.ends(self, cell: Int, right: Int, down: Int) -> (Int, Int) {
+  if @beside(cell, right, down) is some(next) {
+    (cell, next)
+  } else {
+    (@beside(cell, -right, -down) else cell, cell)
+  }
+}
+
+fn Scene.colder_latitude(self, celsius: [F64], start: Int, end: Int) -> F64 {
+  celsius[start] - celsius[end] + 6.5 * (@km_high(start) - @km_high(end))
+}
+
+fn Scene.km_climbed(self, felt_km: [F64], cell: Int, right: Int, down: Int) -> F64 {
+  // The last digits allow for the model's floats.
+  is_sunken = @sea(cell) is not none or felt_km[cell] < @km_high(cell) - 1e-12
+  if is_sunken and @beside(cell, right, down) is none { return 0.0 }
+
+  (start, end) = @ends(cell, right, down)
+  felt_km[end] - felt_km[start]
+}
+
+// Returns how many degrees air cools by on a step that the wind takes.
+fn Scene.chill(
+  self,
+  season: Season,
+  celsius: [F64],
+  felt_km: [F64],
+  cell: Int,
+  next: Int,
+  is_zonal: Bool,
+) -> F64 {
+  east = (wind(season, cell).0 + wind(season, next).0) / 2.0
+  north = (wind(season, cell).1 + wind(season, next).1) / 2.0
+  (right, down) = (if east < 0.0 { -1 } else { 1 }, if north < 0.0 { 1 } else { -1 })
+  zonal = east.abs() / (east.abs() + north.abs())
+  meridional = north.abs() / (east.abs() + north.abs())
+
+  (start, end) = @ends(cell, 0, down)
+  warming = meridional * max(-@colder_latitude(celsius, start, end), 0.0)
+  by_row = 6.5 * @km_climbed(felt_km, cell, right, 0) - warming
+  by_column = 6.5 * @km_climbed(felt_km, cell, 0, down) - warming
+
+  // A step cools the air by no more than it would alone, nor than the whole heading does.
+  along_heading = zonal * by_row + meridional * by_column
+  lift = if is_zonal {
+    min(by_row, along_heading / zonal)
+  } else {
+    min(by_column, along_heading / meridional)
+  }
+
+  max(@colder_latitude(celsius, cell, next), 0.0) + max(lift, 0.0)
+}
+
 // The lists have millimeters of water for each cell, and `rain` has one of those for each season.
 data Model {
   moving: List<F64>,
@@ -186,11 +241,12 @@ fn Model.spread(
   for way, (right, down) in steps {
     sent = per_speed * max(speeds[way], 0.0)
     if scene.beside(cell, right, down) is some(next) {
-      // What the air gains by going downhill doesn't count.
-      climb = max(felt_km[next] - felt_km[cell], 0.0)
-      by_latitude =
-        celsius[cell] - celsius[next] + 6.5 * (scene.km_high(cell) - scene.km_high(next))
-      chill = max(by_latitude + 6.5 * climb, 0.0)
+      chill = if sent > 0.0 {
+        scene.chill(season, celsius, felt_km, cell, next, is_zonal: down == 0)
+      } else {
+        0.0
+      }
+
       kept = sent / (1.0 + chill / F64(scene.physics.halving_degrees))
       @rain[number][next] += sent - kept
       @moving[next] += kept

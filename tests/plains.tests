@@ -76,6 +76,28 @@ test "a wind that turns over hills brings no more rain back" {
   expect rain_in_turning_wind(400) <= 14_936
 }
 
+// The plain is at 400 m, so a wind toward the southeast climbs out of the sea in the northwest. The
+// hill is south of the sea, and the cell that's asked about is east of it.
+fn rain_beside(hill: Height) -> Int {
+  world = map_of([sea, :land(400), :land(hill), :land(400)], [50.0, 45.0])
+  Climate.new(world, [blowing(east: 6.0, north: -6.0)]).rain(at(1, 0))
+}
+
+test "a hill doesn't use up the warming that spares the coast beside it" {
+  expect rain_beside(each(401, 600, 5000)) == rain_beside(400)
+}
+
+// The wind blows along the north edge, and a little off it.
+fn rain_along_the_edge(hill: Height) -> Int {
+  high: Surface<Int> = :land(400)
+  world = map_of([sea, high, high, :land(hill), high, high], [40.0, 40.0])
+  Climate.new(world, [blowing(east: 8.0, north: 2.0)]).rain(at(2, 0))
+}
+
+test "a hill behind a sea on the map's edge lets no more water past the coast" {
+  expect rain_along_the_edge(each(401, 1600, 5000)) <= rain_along_the_edge(400)
+}
+
 test "the README's example gets the rain that it prints" {
   surface = Grid<Surface<Int>>.filled_by(12, 3, place => match place.column {
     0..=6 => sea

@@ -1,0 +1,167 @@
+// Works out how much the ground chills air, along the wind's own heading.
+//
+// A slanting wind is followed in legs along rows and columns, and on a slope one leg may climb
+// while the other descends. So a leg's climb only counts for what the other's descent doesn't make
+// up.
+
+import ./grid { Grid, Place }
+import ./physics { Chill, SeaLevelWarmth, chill_per_meter, per_degree }
+import ./sides { Side, neighbor, wind_between }
+import ./smoothing { ticks_per_speed }
+import ./world { FeltHeight, Speed, Wind, Winds, World, per_meter }
+
+// How much the ground chills the air that goes from here to there, which is beyond this side.
+pub fn lift_toward<Sea: Owned>(
+  world: World<Sea>,
+  felt: Grid<FeltHeight>,
+  sea_level: [SeaLevelWarmth],
+  winds: Winds,
+  here: Place,
+  there: Place,
+  side: Side,
+) -> Chill {
+  // Every climb counts, if the wind blows straight up it and the latitude is no warmer.
+  claim if neighbor(world, here, side) == there
+      and wind_between(winds, here, there) returns between
+      and blows_straight_out(between, side) {
+    if felt.at(there) > felt.at(here) and sea_level[there.row] <= sea_level[here.row] { result > 0 }
+  }
+
+  // A descent counts as level ground. If its warming could offset the chill of a colder latitude,
+  // air would bring more water over a hill than it does across a plain.
+  if felt.at(there) <= felt.at(here) { return 0 }
+
+  wind = wind_between(winds, here, there)
+  if side.outward(wind) <= 0.0 { return 0 }
+  Heading.of(world, felt, sea_level, here, wind).lift(side)
+}
+
+pub spec fn blows_straight_out(wind: Wind, side: Side) -> Bool {
+  side.outward(wind) > 0.0 and (wind.east == 0.0 or wind.north == 0.0)
+}
+
+// The part of a wind that's along a row or a column. The speed is in whole ticks, so that a wind
+// along a contour comes out exactly level.
+pub data Leg { speed: Ticks, rise: Rise }
+
+pub type Ticks = Int where it >= 0
+
+// From one cell's felt height to the next's, in micrometers.
+pub type Rise = Int where -200_000 * per_meter <= it <= 200_000 * per_meter
+
+// How much warmer the next row's latitude is, in the units of Warmth. It's 0 if that's colder.
+pub type Warming = Int where 0 <= it <= 400 * per_degree
+
+// A wind, and what lies ahead of it.
+pub data Heading { east_west: Leg, north_south: Leg, warming: Warming }
+
+pub fn Heading.of<Sea: Owned>(
+  world: World<Sea>,
+  felt: Grid<FeltHeight>,
+  sea_level: [SeaLevelWarmth],
+  here: Place,
+  wind: Wind,
+) -> Heading {
+  zonal: Side = if wind.east < 0.0 { :west } else { :east }
+  meridional: Side = if wind.north < 0.0 { :south } else { :north }
+  (start, end) = step_toward(world, here, meridional)
+  Heading {
+    east_west: Leg { speed: ticks(wind.east), rise: rise_toward(world, felt, here, zonal) },
+    north_south: Leg { speed: ticks(wind.north), rise: rise_toward(world, felt, here, meridional) },
+    warming: max(sea_level[end.row] - sea_level[start.row], 0),
+  }
+}
+
+// The slightest speed is one tick.
+pub fn ticks(speed: Speed) -> Ticks {
+  if speed == 0.0 { return 0 }
+  max((speed.abs() * ticks_per_speed).to_int() else panic("a Speed's ticks fit an Int"), 1)
+}
+
+// Returns where the step toward a side starts and ends. At the map's edge, the step that led there
+// stands in for it.
+fn step_toward<Sea: Owned>(world: World<Sea>, here: Place, side: Side) -> (Place, Place) {
+  if neighbor(world, here, side) is some(ahead) { return (here, ahead) }
+  (neighbor(world, here, side.opposite()) else here, here)
+}
+
+pub fn rise_toward<Sea: Owned>(
+  world: World<Sea>,
+  felt: Grid<FeltHeight>,
+  here: Place,
+  side: Side,
+) -> Rise {
+  // Beyond a hollow on the map's edge, the ground is taken as level. Otherwise a hill behind it
+  // would look like a descent ahead, and let more water through to the plain.
+  if neighbor(world, here, side) is none and may_be_hollow(world, felt, here) { return 0 }
+
+  (start, end) = step_toward(world, here, side)
+  felt.at(end) - felt.at(start)
+}
+
+fn may_be_hollow<Sea: Owned>(world: World<Sea>, felt: Grid<FeltHeight>, here: Place) -> Bool {
+  :land(height) = world.surface.at(here) else return true
+  felt.at(here) < height * per_meter
+}
+
+// How fast air cools along the heading, as a Chill times a speed. That's its climb's cooling, less
+// its latitude's warming.
+pub spec fn Heading.cooling(self) -> Int {
+  65 * (@east_west.speed * @east_west.rise + @north_south.speed * @north_south.rise)
+    - @north_south.speed * @warming * 1_000_000
+}
+
+// How much the ground chills the air that leaves by this side, beyond what level ground would.
+pub fn Heading.lift(self, side: Side) -> Chill {
+  claim if @cooling() <= 0 { result == 0 }
+
+  warming = @warming_per_leg()
+  by_row = chill_per_meter * @east_west.rise - warming
+  by_column = chill_per_meter * @north_south.rise - warming
+  match side {
+    :east | :west => net_chill(@east_west.speed, by_row, @north_south.speed, by_column)
+    :north | :south => net_chill(@north_south.speed, by_column, @east_west.speed, by_row)
+  }
+}
+
+// Both legs get the same part of the warming, rounded up. If it all went to the north-south leg, a
+// hill there would use it up, and add rain to the plain beside it.
+pub fn Heading.warming_per_leg(self) -> Int {
+  spec total = @warming * per_meter * @north_south.speed
+  spec speeds = @east_west.speed + @north_south.speed
+
+  claim 0 <= result <= @warming * per_meter
+  claim total <= result * speeds <= total + speeds
+
+  if @north_south.speed == 0 or @warming == 0 { return 0 }
+
+  speed = i128(@east_west.speed) + @north_south.speed
+  Int((i128(@warming * per_meter) * @north_south.speed + speed - 1) / speed)
+}
+
+// What's left of a leg's chill, once any warming on the other leg is taken off it.
+fn net_chill(speed: Ticks, chill: Int, other_speed: Ticks, other_chill: Int) -> Chill {
+  spec exact = max(speed * chill + other_speed * min(other_chill, 0), 0)
+
+  claim exact - speed <= result * speed <= exact
+  claim if exact == 0 {
+    result == 0
+  } else if other_chill >= 0 or other_speed == 0 {
+    result == chill
+  }
+
+  net = i128(speed) * chill + i128(other_speed) * min(other_chill, 0)
+  if net <= 0 { 0 } else { Int(net / speed) }
+}
+
+// Between them, the legs chill air by as much as it cools along the heading, apart from rounding.
+// So air that really climbs still rains.
+pub proof fn the_legs_add_up(heading: Heading) {
+  spec (zonal, meridional) = (heading.east_west.speed, heading.north_south.speed)
+
+  claim if heading.lift(:east) returns by_row and heading.lift(:north) returns by_column {
+    heading.cooling() - 2 * (zonal + meridional)
+      <= zonal * by_row + meridional * by_column
+      <= max(heading.cooling(), 0)
+  }
+}
