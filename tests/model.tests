@@ -261,10 +261,23 @@ pub fn compare(given: Scene) {
   climate = Climate.new(given.world, given.seasons, given.physics)
   scene = Scene { ..given, seasons: given.seasons.map(season => given.smoothed(season)) }
   felt_km = scene.felt_km()
+
+  // Where a mean is the cell's own height, the package may round it to just below that. It then
+  // takes the ground beyond the map's edge as level, so the water has to go by the same side of
+  // that tie.
+  climbed_km = List.filled_by(scene.cell_count(), cell => {
+    is_tie = (felt_km[cell] - scene.km_high(cell)).abs() < 0.000_000_002
+    if is_tie {
+      climate.felt_height(scene.world.surface.place(cell)) / 1000.0
+    } else {
+      felt_km[cell]
+    }
+  })
+
   var models = Map<Int, Model>()
   for cell in 0..scene.cell_count() {
     if scene.sea(cell) is some(sea) and not models.has(sea) {
-      models[sea] = follow(scene, felt_km, sea)
+      models[sea] = follow(scene, climbed_km, sea)
     }
   }
 

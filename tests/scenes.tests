@@ -155,6 +155,12 @@ test "seas and lakes match the model at other rates, scales and numbers of seaso
   compare_rough_and_smooth(scene, edit rng)
 }
 
+test "an edge cell whose felt height is rounded to just below its own matches the model" {
+  var rng = random.new(4666)
+  scene = random_scene(1 + rng.below(7), 1 + rng.below(7), edit rng)
+  compare_rough_and_smooth(scene, edit rng)
+}
+
 // A sea's rain is stored in blocks of 128 cells, and these maps take several.
 test "large, wide and tall maps match the model" {
   (columns, rows) = each((23, 17), (150, 2), (2, 150))
