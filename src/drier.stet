@@ -136,7 +136,6 @@ proof fn dividing_keeps_order(
   require 0 <= less <= more
   claim is_no_wetter(dry.divided(less, steep), wet.divided(more, gentle), is_spared)
 
-  parts_keep_order(less, more, gentle.share, gentle.share)
   (less_first, more_first) = (nearest_part(less, gentle.share), nearest_part(more, gentle.share))
   drops_keep_order(less_first, more_first, steep.first, gentle.first)
   drops_keep_order(less - less_first, more - more_first, steep.second, gentle.second)
@@ -200,7 +199,6 @@ proof fn visit_takes_water_or_does_nothing(flow: Flow, cell: Int, routes: [Route
   if 0 <= cell < min(flow.moving.size, routes.size) {
     (route, split) = (routes[cell], Split.of(flow.moving[cell], routes[cell]))
     left = flow.emptied(cell, split)
-    splitting_keeps_order(0, flow.moving[cell], route)
     dividing_adds_no_water(left, split.east_west, route.east_west)
     dividing_adds_no_water(
       left.divided(split.east_west, route.east_west),
