@@ -2,6 +2,7 @@
 
 ## Open questions
 - Should smoothing keep a wind's or a slope's trend at the map's edge? It only counts the cells on the map, so it flattens both there. An eddy that runs off the map can then get half as much rain again within `wind_smoothing_km` of the edge, and a slope isn't felt as even within `height_smoothing_km` of it.
+- Should winds be smoothed over a few cells even when the cells are large? A sharp step in the wind that isn't along a row, a column or a diagonal is a staircase, and as the cells give it, air does pile up at its corners. On 200 km cells those can get three times the rain.
 
 ## Rules that must always hold
 1. No water appears or vanishes: the whole units that evaporated equal those rained out, still aloft and blown off the map, and none of those is negative.
@@ -14,7 +15,7 @@
 8. The air never meets a cliff. Apart from rounding, the felt heights of two cells that share a side differ by no more than the map's highest height minus its lowest, divided by n. That's the fewest cells, from 1 up, whose sides come to `height_smoothing_km`.
 9. A felt height is rounded by a centimeter at most. Where all the near cells have one height, it's exactly that.
 10. No season gives a place less rain for each 30 days than its driest month.
-11. Where as much air leaves a patch as enters it, the prevailing winds add no rain.
+11. Where as much air leaves a patch as enters it, the winds add no rain. That goes by the prevailing winds at the sides of the patch's cells.
 12. On an even slope, air drops just the share that it would over level ground if, along the wind's own heading, it keeps its felt height, goes downhill, or warms by latitude as much as the climb cools it. Rule 3 outranks this on a step along the map's edge from water, or from land that's felt as lower than it is.
 
 ## Other rules

@@ -1,5 +1,7 @@
 # Reviews
 
+Bugs 1 to 3 have since been fixed, and the two questions of the first review are settled.
+
 ## 2027-01-08, at 5f40f01
 Two bugs were found.
 

@@ -126,7 +126,7 @@ pub fn Heading.lift(self, side: Side) -> Chill {
 
 // Both legs get the same part of the warming, rounded up. If it all went to the north-south leg, a
 // hill there would use it up, and add rain to the plain beside it.
-pub fn Heading.warming_per_leg(self) -> Int {
+fn Heading.warming_per_leg(self) -> Int {
   spec total = @warming * per_meter * @north_south.speed
   spec speeds = @east_west.speed + @north_south.speed
 
@@ -139,7 +139,7 @@ pub fn Heading.warming_per_leg(self) -> Int {
   Int((i128(@warming * per_meter) * @north_south.speed + speed - 1) / speed)
 }
 
-// What's left of a leg's chill, once any warming on the other leg is taken off it.
+// What's left of a leg's chill. If the other leg's is below zero, it comes off, by their speeds.
 fn net_chill(speed: Ticks, chill: Int, other_speed: Ticks, other_chill: Int) -> Chill {
   spec exact = max(speed * chill + other_speed * min(other_chill, 0), 0)
 
