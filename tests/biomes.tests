@@ -1,4 +1,5 @@
-import rainshadow { Band, Climate, Conditions, Grid, MissingClimates, Physics, Rule, World }
+import rainshadow { Band, Climate, Conditions, Grid, Physics, Rule, World }
+import ./answers { report }
 import ./maps { at, blowing, drawn }
 
 type Biome = ocean | tundra | desert | forest
@@ -7,11 +8,6 @@ const ocean = Rule<Biome> { biome: :ocean, on: :water }
 const tundra = Rule<Biome> { biome: :tundra, celsius: :below(0) }
 const desert = Rule<Biome> { biome: :desert, rain_mm: :below(250) }
 const forest = Rule<Biome> { biome: :forest }
-
-fn report(climate: Climate<Char>, rules: [Rule<Biome>]) -> MissingClimates? {
-  _ = climate.biomes(rules) catch missing { return missing }
-  none
-}
 
 test "a desert lies behind the mountain, and the first row that fits wins" {
   climate = Climate.new(drawn(["sss050"]), [blowing(east: 6.0, days: 365)])
@@ -35,7 +31,7 @@ test "a row for land isn't used for the sea" {
 }
 
 test "the message names the first few climates, and counts the rest" {
-  missing = try report(Climate.new(drawn(["00123"]), [blowing()]), [])
+  missing = try report(Climate.new(drawn(["00123"]), [blowing()]), List<Rule<Biome>>())
   expect "{missing}"
     == "the biome table has no row for "
       + "land at 20 °C with 0 mm of rain, in 2 cells, starting at (0, 0); "

@@ -1,22 +1,9 @@
 // A place's driest month, in whole millimeters, and the tables that go by it.
 
-import rainshadow {
-  Band, Climate, Conditions, Grid, MissingClimates, Physics, Rule, Season, Surface, World,
-}
-import ./maps { at, blowing, drawn }
+import rainshadow { Band, Climate, Conditions, MissingClimates, Physics, Rule }
+import ./answers { panics, report }
+import ./maps { at, blowing, drawn, isthmus, map_of }
 import ./model
-import ./rain { panics }
-
-// Columns 10 to 17 are land at sea level, between two seas.
-fn isthmus(seasons: [Season]) -> Climate<Int> {
-  surface = Grid<Surface<Int>>.filled_by(28, 1, place => match place.column {
-    0..=9 => :sea(0)
-    10..=17 => :land(0)
-    else => :sea(1)
-  })
-
-  Climate.new(World { surface, latitudes: [10.0], cell_km: 200.0 }, seasons)
-}
 
 fn monsoon() -> Climate<Int> {
   isthmus([blowing(east: 6.0, days: 300), blowing(east: -9.0, days: 65)])
@@ -83,13 +70,13 @@ test "a driest month of exactly 60 mm is 60, and a unit less is 59" {
 test "rain that's too much to multiply by 30 in an Int still has a driest month" {
   // A long, steaming lake drops nearly all of its water on one cliff.
   shore = 20_000
-  surface = Grid<Surface<Int>>.filled_by(shore + 1, 1, place => {
+  world = map_of(shore + 1, 1, 0.001, 0.0, place => {
     if place.column < shore { :lake(0, -100_000) } else { :land(100_000) }
   })
 
   seasons = [blowing(east: 1000.0, days: 1_000_000)]
   physics = Physics { evaporation_mm: 1000.0, height_smoothing_km: 0.0 }
-  climate = Climate.new(World { surface, latitudes: [0.0], cell_km: 0.001 }, seasons, physics)
+  climate = Climate.new(world, seasons, physics)
   expect climate.rain(at(shore)) > Int.max_value() / 30
   expect climate.driest_month_mm(at(shore)) == model.driest_month_mm(seasons, climate, at(shore))
 }
@@ -102,11 +89,6 @@ const savanna = Rule<Char> { biome: 'S' }
 // The biomes of the land, with a cell of sea on each side.
 fn painted(climate: Climate<Int>, rules: [Rule<Char>]) -> Text {
   climate.biomes(rules).cells[9..19].map(biome => "{biome}").join("")
-}
-
-fn report(climate: Climate<Int>, rules: [Rule<Char>]) -> MissingClimates? {
-  _ = climate.biomes(rules) catch missing { return missing }
-  none
 }
 
 test "a forest needs both enough rain and no dry season" {

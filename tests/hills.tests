@@ -5,6 +5,7 @@ import rainshadow {
   Climate, Days, Grid, Height, Kilometers, Latitude, Physics, Place, Season, Surface, Wind, World,
 }
 import random
+import ./maps { at, map_of, places_of, steady, year_of }
 import ./model { Scene }
 
 type Side = Int where 1 <= it <= 4
@@ -51,7 +52,7 @@ fn expect_no_wetter(
 
 fn expect_no_wetter_beyond_reach(plain: Scene, hilly: World<Int>, level: Height) {
   surface = plain.world.surface
-  places = List.filled_by(surface.cells.size, cell => surface.place(cell))
+  places = places_of(plain.world)
   hills = places.filter(place => hilly.surface.at(place) != surface.at(place))
   low_water = places.filter(place => surface.at(place).height() < level)
   if places.any(
@@ -151,16 +152,14 @@ test "smoothed hills never water the land beyond their reach" (seed: u64, wraps:
 // This is why the promise leaves out hills that share a neighbor with lower water.
 test "a hill beside lower water can fill its felt hollow, and let more water through" {
   far_rain = [1000, 1500].map(shore => {
-    surface = Grid<Surface<Int>>.filled_by(12, 1, place => match place.column {
+    world = map_of(12, 1, 25.0, 40.0, place => match place.column {
       0..=2 => :lake(0, 1000)
       5 | 7 => :land(shore)
       6 => :sea(1)
       else => :land(1000)
     })
 
-    seasons = [Season { days: 365, winds: :everywhere(Wind { east: 7.0 }) }]
-    Climate.new(World { surface, latitudes: [40.0], cell_km: 25.0 }, seasons)
-      .rain(Place { column: 11, row: 0 })
+    year_of(world, steady(east: 7.0)).rain(at(11))
   })
 
   expect far_rain[1] > far_rain[0]

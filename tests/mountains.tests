@@ -1,7 +1,7 @@
 // What raising one cell may do to the rain, on any land that a steady wind crosses.
 
-import rainshadow { Climate, Grid, Height, Physics, Surface, World }
-import ./maps { at, blowing }
+import rainshadow { Climate, Height, Physics, World }
+import ./maps { at, blowing, map_of, sea }
 
 type Column = Int where 1 <= it <= 5
 type Breeze = Int where 1 <= it <= 30
@@ -10,11 +10,9 @@ const cell_km = 50.0
 
 // A sea, and then land of these heights.
 fn coast(heights: [Height]) -> World<Int> {
-  surface = Grid<Surface<Int>>.filled_by(1 + heights.size, 1, place => {
-    if place.column == 0 { :sea(0) } else { :land(heights[place.column - 1]) }
+  map_of(1 + heights.size, 1, cell_km, 20.0, place => {
+    if place.column == 0 { sea } else { :land(heights[place.column - 1]) }
   })
-
-  World { surface, latitudes: [20.0], cell_km }
 }
 
 // With smoothing, a higher cell lifts the air sooner, so its rain may fall upwind of it.

@@ -1,28 +1,19 @@
 // Hills on a plain that spans several latitudes, with the year's rain in whole units.
 
 import rainshadow { Climate, Grid, Height, Latitude, Season, Surface, Wind, World }
-import ./maps { at, blowing }
+import ./maps { at, blowing, listed, sea, steady, year_of }
 
-const sea: Surface<Int> = :sea(0)
 const plain: Surface<Int> = :land(0)
-
-// The cells are listed a row at a time, from the northwest corner.
-fn map_of(cells: [Surface<Int>], latitudes: [Latitude], cell_km: F64 = 555.0) -> World<Int> {
-  surface = Grid.from_cells(cells.size / latitudes.size, latitudes.size, copy cells)
-    else panic("the cells fill their rows")
-
-  World { surface, latitudes, cell_km }
-}
 
 // Returns the rain on four cells of land, in the order that a wind toward the pole crosses them.
 fn rain_from_coast(coast: Height, is_southern: Bool) -> List<Int> {
   world = if is_southern {
-    map_of([sea, :land(coast), plain, plain, plain], [-35.0, -40.0, -45.0, -50.0, -55.0])
+    listed([sea, :land(coast), plain, plain, plain], [-35.0, -40.0, -45.0, -50.0, -55.0], 555.0)
   } else {
-    map_of([plain, plain, plain, :land(coast), sea], [55.0, 50.0, 45.0, 40.0, 35.0])
+    listed([plain, plain, plain, :land(coast), sea], [55.0, 50.0, 45.0, 40.0, 35.0], 555.0)
   }
 
-  climate = Climate.new(world, [blowing(north: if is_southern { -7.0 } else { 7.0 }, days: 365)])
+  climate = year_of(world, steady(north: if is_southern { -7.0 } else { 7.0 }))
   List.filled_by(4, step => climate.rain(at(0, if is_southern { 1 + step } else { 3 - step })))
 }
 
@@ -44,7 +35,7 @@ fn rain_at_60(scarp: Height) -> Int {
     if latitude <= 40 { sea } else { :land(max(scarp - 80 * (latitude - 41), 0)) }
   })
 
-  Climate.new(map_of(cells, latitudes, 111.0), [blowing(north: 7.0, days: 365)]).rain(at(0, 0))
+  year_of(listed(cells, latitudes, 111.0), steady(north: 7.0)).rain(at(0, 0))
 }
 
 test "a long slope down from a scarp doesn't water the far plain" {
@@ -53,7 +44,7 @@ test "a long slope down from a scarp doesn't water the far plain" {
 }
 
 fn rain_in_reversing_wind(hill: Height) -> Int {
-  world = map_of([sea, plain, plain, :land(hill)], [55.0, 50.0, 45.0, 40.0])
+  world = listed([sea, plain, plain, :land(hill)], [55.0, 50.0, 45.0, 40.0], 555.0)
   Climate.new(world, [blowing(north: -7.0), blowing(north: 7.0)]).rain(at(0, 1))
 }
 
@@ -63,12 +54,12 @@ test "air that waits over a hill for the next season brings no more rain back" {
 }
 
 fn rain_in_turning_wind(hills: Height) -> Int {
-  world = map_of([sea, plain, plain, plain, :land(hills), :land(hills)], [50.0, 45.0, 40.0])
+  world = listed([sea, plain, plain, plain, :land(hills), :land(hills)], [50.0, 45.0, 40.0], 555.0)
   (south, east, north) = (Wind { north: -7.0 }, Wind { east: 7.0 }, Wind { north: 7.0 })
   winds = Grid<Wind>.from_cells(2, 3, [south, north, south, north, east, north])
     else panic("each cell has a wind")
 
-  Climate.new(world, [Season { days: 365, winds: :by_cell(winds) }]).rain(at(1, 0))
+  year_of(world, :by_cell(winds)).rain(at(1, 0))
 }
 
 test "a wind that turns over hills brings no more rain back" {
@@ -79,7 +70,7 @@ test "a wind that turns over hills brings no more rain back" {
 // The plain is at 400 m, so a wind toward the southeast climbs out of the sea in the northwest. The
 // hill is south of the sea, and the cell that's asked about is east of it.
 fn rain_beside(hill: Height) -> Int {
-  world = map_of([sea, :land(400), :land(hill), :land(400)], [50.0, 45.0])
+  world = listed([sea, :land(400), :land(hill), :land(400)], [50.0, 45.0], 555.0)
   Climate.new(world, [blowing(east: 6.0, north: -6.0)]).rain(at(1, 0))
 }
 
@@ -90,7 +81,7 @@ test "a hill doesn't use up the warming that spares the coast beside it" {
 // The wind blows along the north edge, and a little off it.
 fn rain_along_the_edge(hill: Height) -> Int {
   high: Surface<Int> = :land(400)
-  world = map_of([sea, high, high, :land(hill), high, high], [40.0, 40.0])
+  world = listed([sea, high, high, :land(hill), high, high], [40.0, 40.0], 555.0)
   Climate.new(world, [blowing(east: 8.0, north: 2.0)]).rain(at(2, 0))
 }
 

@@ -1,6 +1,5 @@
 import rainshadow { Climate, Days, Kilometers, Mismatch, Physics, Season, Wind, World }
-import sim
-import tasks
+import ./answers { panics }
 import ./maps { at, blowing, drawn }
 
 test "a ridge is wet, and casts a shadow on whichever side is downwind" {
@@ -82,12 +81,6 @@ test "a chill of `halving_degrees` takes half of the air's water" {
   over_plain = Climate.new(drawn(["s0"]), seasons, physics).budget().blown_off
   over_ridge = Climate.new(drawn(["s2"]), seasons, physics).budget().blown_off
   expect over_plain > 100_000 and (F64(over_ridge) - kept * F64(over_plain)).abs() <= 1.0
-}
-
-pub fn panics(ask: concurrent fn() -> Int) -> Bool {
-  sim.allow_panics(1)
-  _ = tasks.isolated(() => ask()) catch _ { return true }
-  false
 }
 
 test "a place that's off the map is never answered for" {

@@ -1,43 +1,18 @@
 // Winds that are given by cell, on level land at latitude 40, with the year's rain in whole units.
 
-import rainshadow {
-  Climate, Grid, Kilometers, Latitude, Physics, Place, Season, SmoothingKm, Surface, Wind, Winds,
-  World,
-}
+import rainshadow { Kilometers, Physics, Wind, Winds, World }
 import random
-import ./maps { at }
-
-fn plain(columns: Int, rows: Int, cell_km: Kilometers, is_sea: fn(Place) -> Bool) -> World<Int> {
-  surface = Grid<Surface<Int>>.filled_by(columns, rows, place => {
-    if is_sea(place) { :sea(0) } else { :land(0) }
-  })
-
-  World { surface, latitudes: List.filled(rows, Latitude(40.0)), cell_km }
-}
-
-fn by_cell(world: World<Int>, wind_at: fn(Place) -> Wind) -> Winds {
-  :by_cell(Grid<Wind>.filled_by(world.surface.columns, world.surface.rows, wind_at))
-}
-
-fn year_of(world: World<Int>, winds: Winds, physics: Physics = Physics {}) -> Climate<Int> {
-  Climate.new(world, [Season { days: 365, winds }], physics)
-}
-
-fn smoothed_over(km: SmoothingKm) -> Physics { Physics { wind_smoothing_km: km } }
+import ./answers { expect_within, rain_at }
+import ./maps { at, by_cell, level_map, places_of, year_of }
 
 // In reading order.
 fn rain_by_cell(world: World<Int>, winds: Winds, physics: Physics = Physics {}) -> List<Int> {
-  climate = year_of(world, winds, physics)
-  List.filled_by(world.surface.cells.size, cell => climate.rain(world.surface.place(cell)))
-}
-
-fn are_about(rain: [Int], expected: [Int]) -> Bool {
-  rain.size == expected.size and every i, units in rain { (units - expected[i]).abs() <= 1000 }
+  rain_at(year_of(world, winds, physics), places_of(world))
 }
 
 // The rain on the cells 500 km from the coast, in a westerly with up to so much crosswind.
 fn rain_inland(crosswind: F64, physics: Physics = Physics {}) -> List<Int> {
-  world = plain(700, 100, 3.0, place => place.column < 500)
+  world = level_map(700, 100, 3.0, 40.0, place => place.column < 500)
   var x = 1
   winds = by_cell(world, _ => {
     x = 48_271 * x % 2_147_483_647
@@ -50,26 +25,27 @@ fn rain_inland(crosswind: F64, physics: Physics = Physics {}) -> List<Int> {
 
 test "a little crosswind doesn't turn a plain into a desert" {
   rain = rain_inland(crosswind: 1.0)
-  expect are_about([rain.sum() / 100, try rain.min(), try rain.max()], [557_408, 534_360, 600_052])
+  mean_least_and_most = [rain.sum() / 100, try rain.min(), try rain.max()]
+  expect_within(:mm(1), mean_least_and_most, [557_408, 534_360, 600_052])
   expect rain_inland(crosswind: 0.0).all(units => units == 555_386)
 }
 
 test "with no smoothing, every meeting of winds counts" {
-  expect rain_inland(crosswind: 1.0, physics: smoothed_over(0.0)).sum() == 3_704_700
-  expect rain_inland(crosswind: 0.0, physics: smoothed_over(0.0)).all(units => units == 555_386)
+  expect rain_inland(crosswind: 1.0, physics: Physics { wind_smoothing_km: 0.0 }).sum() == 3_704_700
+  expect rain_inland(crosswind: 0.0, physics: Physics { wind_smoothing_km: 0.0 })
+    .all(units => units == 555_386)
 }
 
 test "the rain where two belts of wind meet is spread over many cells" {
-  world = plain(1500, 1, 2.0, place => not (500 <= place.column < 1000))
+  world = level_map(1500, 1, 2.0, 40.0, place => not (500 <= place.column < 1000))
   winds = by_cell(world, place => Wind { east: if place.column < 750 { 5.0 } else { -5.0 } })
-  climate = year_of(world, winds)
-  rain = [600, 700, 749].map(column => Int(climate.rain(at(column))))
-  expect are_about(rain, [621_788, 5_236_079, 3_140_903])
+  rain = rain_at(year_of(world, winds), [at(600), at(700), at(749)])
+  expect_within(:mm(1), rain, [621_788, 5_236_079, 3_140_903])
 }
 
 test "noise in a wind from any side neither dries an island nor floods it" (seed: u64) {
   var rng = random.new(seed)
-  world = plain(40, 40, 1.0 + 9.0 * rng.float(), place => {
+  world = level_map(40, 40, 1.0 + 9.0 * rng.float(), 40.0, place => {
     not (15 <= place.column < 25 and 15 <= place.row < 25)
   })
 
@@ -90,39 +66,41 @@ test "noise in a wind from any side neither dries an island nor floods it" (seed
 }
 
 fn rain_on_five_cells(wraps: Bool, physics: Physics = Physics {}) -> List<Int> {
-  world = World { ..plain(5, 1, 100.0, place => place.column == 0), wraps }
+  world = World { ..level_map(5, 1, 100.0, 40.0, place => place.column == 0), wraps }
   speeds = [12.0, 6.0, 3.0, 9.0, 0.0]
   rain_by_cell(world, by_cell(world, place => Wind { east: speeds[place.column] }), physics)
 }
 
 test "a cell that's off the map, or exactly the setting away, isn't near" {
-  expect are_about(rain_on_five_cells(wraps: false), [221_702, 296_823, 284_040, 155_867, 38_481])
+  rain = rain_on_five_cells(wraps: false)
+  expect_within(:mm(1), rain, [221_702, 296_823, 284_040, 155_867, 38_481])
 }
 
 test "a setting of no more than a cell's side leaves the winds as they're given" {
-  expect rain_on_five_cells(wraps: false, physics: smoothed_over(each(100.0, 0.0)))
+  expect rain_on_five_cells(wraps: false, physics: Physics { wind_smoothing_km: each(100.0, 0.0) })
     == [427_565, 602_944, 26_050, 153_607, 386_047]
 }
 
 test "on a map that wraps, cells are near across the edge, and each counts once" {
-  expect are_about(rain_on_five_cells(wraps: true), [175_637, 168_073, 994_602, 138_830, 112_412])
+  rain = rain_on_five_cells(wraps: true)
+  expect_within(:mm(1), rain, [175_637, 168_073, 994_602, 138_830, 112_412])
 
-  all_near = rain_on_five_cells(wraps: true, physics: smoothed_over(1000.0))
-  expect are_about(all_near, [346_890, 330_766, 315_388, 300_726, 286_750])
+  all_near = rain_on_five_cells(wraps: true, physics: Physics { wind_smoothing_km: 1000.0 })
+  expect_within(:mm(1), all_near, [346_890, 330_766, 315_388, 300_726, 286_750])
 }
 
 test "the cells that are near make a square" {
-  world = plain(3, 3, 100.0, place => place == at(0, 2))
+  world = level_map(3, 3, 100.0, 40.0, place => place == at(0, 2))
   winds = by_cell(world, place => {
     if place == at(1, 1) { Wind { east: 36.0, north: 18.0 } } else { Wind {} }
   })
 
-  expected = [3599, 6093, 6772, 55_776, 15_505, 12_722, 294_179, 63_547, 13_395]
-  expect are_about(rain_by_cell(world, winds, smoothed_over(120.0)), expected)
+  rain = rain_by_cell(world, winds, Physics { wind_smoothing_km: 120.0 })
+  expect_within(:mm(1), rain, [3599, 6093, 6772, 55_776, 15_505, 12_722, 294_179, 63_547, 13_395])
 }
 
 fn expect_same_as_everywhere(wind: Wind, cell_km: Kilometers, physics: Physics) {
-  world = plain(30, 7, cell_km, place => place.column < 10)
+  world = level_map(30, 7, cell_km, 40.0, place => place.column < 10)
   (repeated, steady) = (by_cell(world, _ => wind), Winds.everywhere(wind))
   expect rain_by_cell(world, repeated, physics) == rain_by_cell(world, steady, physics)
   expect year_of(world, repeated, physics).budget() == year_of(world, steady, physics).budget()
@@ -130,7 +108,8 @@ fn expect_same_as_everywhere(wind: Wind, cell_km: Kilometers, physics: Physics) 
 
 test "the same wind in every cell gives exactly the answers of that wind everywhere" {
   wind = each(Wind { east: 7.3, north: 0.1 }, Wind { east: 1000.0, north: -1000.0 })
-  expect_same_as_everywhere(wind, 10.0, smoothed_over(each(0.0, 35.0, 200.0, 1_000_000.0)))
+  wind_smoothing_km = each(0.0, 35.0, 200.0, 1_000_000.0)
+  expect_same_as_everywhere(wind, 10.0, Physics { wind_smoothing_km })
 }
 
 test "any wind is the same by cell as everywhere, at any settings" (
