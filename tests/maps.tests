@@ -1,7 +1,7 @@
 // The maps, winds and years that the tests share.
 
 import rainshadow {
-  Climate, Grid, Kilometers, Latitude, Physics, Place, Season, Surface, Wind, Winds, World,
+  Climate, Grid, Height, Kilometers, Latitude, Physics, Place, Season, Surface, Wind, Winds, World,
 }
 
 pub const sea: Surface<Int> = :sea(0)
@@ -56,6 +56,13 @@ pub fn level_map(
   is_sea: fn(Place) -> Bool,
 ) -> World<Int> {
   map_of(columns, rows, cell_km, latitude, place => if is_sea(place) { sea } else { :land(0) })
+}
+
+// A cell of sea, and then land of these heights to the east.
+pub fn coast(heights: [Height], cell_km: Kilometers) -> World<Int> {
+  map_of(1 + heights.size, 1, cell_km, 20.0, place => {
+    if place.column == 0 { sea } else { :land(heights[place.column - 1]) }
+  })
 }
 
 // Columns 10 to 17 are land at sea level, between two seas.

@@ -1,8 +1,29 @@
-// Slanting winds over slopes, which wring water out only where the air really cools.
+// Slopes, which wring water out of air that climbs them, but only where it really cools.
 
-import rainshadow { Climate, Grid, Latitude, Physics, Place, Surface, Wind, World }
+import rainshadow { Climate, Grid, Height, Latitude, Physics, Place, Surface, Wind, World }
 import random
-import ./maps { at, map_of, sea, steady, year_of }
+import ./maps { at, blowing, coast, map_of, sea, steady, year_of }
+
+type Column = Int where 1 <= it <= 5
+type Breeze = Int where 1 <= it <= 30
+
+// With smoothing, a higher cell lifts the air sooner, so its rain may fall upwind of it.
+test "a cell that's felt at its own height is never drier for being higher" (
+  heights: [Height; 5],
+  column: Column,
+  other: Height,
+  speed: Breeze,
+  settings: Physics,
+) {
+  cell_km = 50.0
+  physics = Physics { ..settings, height_smoothing_km: min(settings.height_smoothing_km, cell_km) }
+  var raised = heights
+  raised[column - 1] = max(heights[column - 1], other)
+
+  seasons = [blowing(east: F64(speed))]
+  expect Climate.new(coast(raised, cell_km), seasons, physics).rain(at(column))
+    >= Climate.new(coast(heights, cell_km), seasons, physics).rain(at(column))
+}
 
 const side = 300
 
