@@ -76,6 +76,19 @@ pub fn isthmus(seasons: [Season]) -> Climate<Int> {
   Climate.new(world, seasons)
 }
 
+// The wind blows over the isthmus from the west for most of the year, and then hard from the east.
+pub fn monsoon() -> Climate<Int> {
+  isthmus([blowing(east: 6.0, days: 300), blowing(east: -9.0, days: 65)])
+}
+
+pub fn three_seasons() -> Climate<Int> {
+  isthmus([
+    blowing(east: 8.0, days: 120),
+    blowing(east: 2.0, days: 120),
+    blowing(east: -4.0, days: 125),
+  ])
+}
+
 pub fn steady(east: F64 = 0.0, north: F64 = 0.0) -> Winds { :everywhere(Wind { east, north }) }
 
 pub fn by_cell(world: World<Int>, wind_at: fn(Place) -> Wind) -> Winds {
