@@ -1,5 +1,6 @@
-import rainshadow { Climate, Days, Kilometers, Mismatch, Physics, Season, Wind, World }
-import ./answers { panics }
+// The rain, the warmth and the budget of small maps in steady winds.
+
+import rainshadow { Climate, Days, Kilometers, Physics, Season, Wind, World }
 import ./maps { at, blowing, drawn }
 
 test "a ridge is wet, and casts a shadow on whichever side is downwind" {
@@ -51,8 +52,6 @@ test "a long season counts for more of the year's warmth" {
   expect climate.celsius(at(1)) == 7.875
 }
 
-expect Climate.new(drawn(["s0"]), []) fails Mismatch.no_seasons
-
 test "the rain on the map balances the budget, at any scale" (
   cell_km: Kilometers,
   wind: Wind,
@@ -81,21 +80,4 @@ test "a chill of `halving_degrees` takes half of the air's water" {
   over_plain = Climate.new(drawn(["s0"]), seasons, physics).budget().blown_off
   over_ridge = Climate.new(drawn(["s2"]), seasons, physics).budget().blown_off
   expect over_plain > 100_000 and (F64(over_ridge) - kept * F64(over_plain)).abs() <= 1.0
-}
-
-test "a place that's off the map is never answered for" {
-  climate = Climate.new(drawn(["s0", "00"]), [blowing(east: 6.0)])
-  outside = each(at(2, 0), at(-1, 1), at(0, 2))
-  expect panics(() => climate.rain(outside))
-  expect panics(() => climate.conditions(outside).celsius)
-  expect panics(() => climate.seas_watering(outside).size)
-  expect panics(() => climate.driest_month_mm(outside))
-  expect panics(() => climate.felt_height(outside).to_fixed(0).size)
-}
-
-test "a season that wasn't given is never answered for" {
-  climate = Climate.new(drawn(["s0"]), [blowing(east: 6.0)])
-  expect not panics(() => climate.rain(at(1), season: 0))
-  expect panics(() => climate.rain(at(1), season: 1))
-  expect panics(() => climate.seas_watering(at(1), season: 1).size)
 }

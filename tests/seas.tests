@@ -1,3 +1,5 @@
+// Which seas watered a place.
+
 import rainshadow { Climate, Source }
 import ./maps { at, blowing, drawn }
 
