@@ -157,6 +157,15 @@ test "a cell that's exactly the setting away isn't near" {
   expect_within(:percent(2), rain_at(climate, places), [13_100, 269_445, 223_608, 8947, 8873])
 }
 
+test "nearness goes by floats, in which three cells of 0.3 km come to under 0.9" {
+  world = map_of(7, 1, 0.3, 20.0, place => :land(if place.column == 3 { 1600 } else { 0 }))
+  wider = year_of(world, steady(), Physics { height_smoothing_km: 0.9 })
+  expect wider.felt_height(at(0)) == 160.0 and wider.felt_height(at(3)) == 400.0
+
+  narrower = year_of(world, steady(), Physics { height_smoothing_km: 0.89 })
+  expect narrower.felt_height(at(0)) == 0.0 and narrower.felt_height(at(3)).to_fixed(3) == "533.333"
+}
+
 test "a setting of no more than a cell's side leaves the heights as they're given" {
   (world, physics) = (two_peaks(), Physics { height_smoothing_km: each(20.0, 0.0) })
   (climate, places) = (year_of(world, westerly, physics), places_of(world))

@@ -2,7 +2,7 @@
 
 import rainshadow { Climate, Conditions, MissingClimates, Rule }
 import ./answers { report }
-import ./maps { at, blowing, drawn, isthmus, monsoon }
+import ./maps { at, blowing, coast, drawn, isthmus, monsoon, steady, year_of }
 import ./tables { forest, ocean, rainforest, tundra }
 
 test "each missing climate is reported with its cells" {
@@ -51,6 +51,17 @@ test "if a row limits the driest month, the message gives each missing climate's
       + "in 1 cell, starting at (11, 0); "
       + "land at 26 °C with 890 mm of rain and a driest month of 64 mm, "
       + "in 1 cell, starting at (12, 0); and 4 more climates"
+}
+
+test "a band that excludes nothing still limits the driest month" {
+  climate = year_of(coast([0, 0], 200.0), steady(east: 6.0))
+  missing = try report(climate, [Rule { ..ocean, driest_month_mm: :at_least(0) }])
+  expect "{missing}"
+    == "the biome table has no row for "
+      + "land at 24 °C with 170 mm of rain and a driest month of 14 mm, "
+      + "in 1 cell, starting at (1, 0); "
+      + "land at 24 °C with 155 mm of rain and a driest month of 12 mm, "
+      + "in 1 cell, starting at (2, 0)"
 }
 
 test "if no row limits the driest month, a report leaves it out" {

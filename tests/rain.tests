@@ -1,7 +1,8 @@
 // The rain, the warmth and the budget of small maps in steady winds.
 
 import rainshadow { Climate, Days, Kilometers, Physics, Season, Wind, World }
-import ./maps { at, blowing, drawn }
+import ./answers { rain_at }
+import ./maps { at, blowing, drawn, listed, places_of, sea, steady, year_of }
 
 test "a ridge is wet, and casts a shadow on whichever side is downwind" {
   seasons = [blowing(east: 6.0), blowing(east: -6.0)]
@@ -22,6 +23,11 @@ test "air that cools on its way to either pole rains more" {
   expect northern.budget().evaporated == steady.budget().evaporated
   expect northern.rain(at(0, 0)) > 2 * steady.rain(at(0, 0))
   expect southern.rain(at(0, 1)) == northern.rain(at(0, 0))
+}
+
+test "a wind toward the north blows toward row 0, even if the latitudes run from south to north" {
+  world = listed([:land(0), sea, :land(0)], [30.0, 40.0, 50.0], 200.0)
+  expect rain_at(year_of(world, steady(north: 6.0)), places_of(world)) == [127_945, 140_420, 0]
 }
 
 test "land upwind of every sea is dry, unless the map wraps" {

@@ -2,6 +2,7 @@
 
 import rainshadow { Climate, Grid, Height, Latitude, Physics, Place, Surface, Wind, World }
 import random
+import ./answers { rain_at }
 import ./maps { at, blowing, coast, map_of, sea, steady, year_of }
 
 type Column = Int where 1 <= it <= 5
@@ -68,6 +69,25 @@ test "a warmer latitude offsets a slanting wind's climb" {
   latitudes = List<Latitude>.filled_by(side, row => 67.0 - 27.0 * F64(row) / 299.0)
   climate = year_of(World { surface, latitudes, cell_km: 10.0 }, steady(east: 6.0, north: -6.0))
   expect (climate.rain_mm(at(170, 170)) - 364.0).abs() <= 18.2
+}
+
+test "a slanting wind along a valley rains more on its side than on its floor" {
+  (steepness, rain) = each((500, [12_369, 85_188]), (0, [17_077, 17_493]))
+  world = map_of(5, 5, 100.0, 20.0, place => {
+    if place == at(0, 4) { sea } else { :land(steepness * (place.column + place.row - 4).abs()) }
+  })
+
+  expect rain_at(year_of(world, steady(east: 6.0, north: 6.0)), [at(2, 2), at(1, 2)]) == rain
+}
+
+// The wind is along the contours, but the ground beyond the sea is taken as level.
+test "a step from water along the map's edge rains as if it climbed" {
+  (steepness, rain) = each((400, [50_143, 174_462, 10_182]), (0, [50_143, 24_475, 11_946]))
+  world = map_of(3, 2, 100.0, 20.0, place => {
+    if place == at(0, 0) { sea } else { :land(steepness * (place.column + place.row)) }
+  })
+
+  expect rain_at(year_of(world, steady(east: 6.0, north: 6.0)), [at(0), at(1), at(2)]) == rain
 }
 
 // Land that rises by so many meters for each cell east and north, with one cell of sea in the

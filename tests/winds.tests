@@ -4,7 +4,7 @@
 import rainshadow { Kilometers, Physics, Wind, Winds, World }
 import random
 import ./answers { expect_within, rain_at }
-import ./maps { at, by_cell, level_map, places_of, year_of }
+import ./maps { at, by_cell, level_map, places_of, sea, year_of }
 
 const unsmoothed = Physics { wind_smoothing_km: 0.0 }
 
@@ -52,13 +52,13 @@ test "noise in a wind from any side neither dries an island nor floods it" (seed
   })
 
   (speed, heading) = (4.0 + 16.0 * rng.float(), (360.0 * rng.float()).to_radians())
-  steady = Wind { east: speed * heading.sin(), north: speed * heading.cos() }
+  mean = Wind { east: speed * heading.sin(), north: speed * heading.cos() }
   noisy = by_cell(world, _ => Wind {
-    east: steady.east + 2.0 * rng.float() - 1.0,
-    north: steady.north + 2.0 * rng.float() - 1.0,
+    east: mean.east + 2.0 * rng.float() - 1.0,
+    north: mean.north + 2.0 * rng.float() - 1.0,
   })
 
-  (smooth, rough) = (year_of(world, :everywhere(steady)), year_of(world, noisy))
+  (smooth, rough) = (year_of(world, :everywhere(mean)), year_of(world, noisy))
   island = List.filled_by(100, cell => at(15 + cell % 10, 15 + cell / 10))
   for place in island { expect rough.rain_mm(place) > 0.9 * smooth.rain_mm(place) }
 
@@ -103,9 +103,9 @@ test "the cells that are near make a square" {
 
 fn expect_same_as_everywhere(wind: Wind, cell_km: Kilometers, physics: Physics) {
   world = level_map(30, 7, cell_km, 40.0, place => place.column < 10)
-  (repeated, steady) = (by_cell(world, _ => wind), Winds.everywhere(wind))
-  expect rain_by_cell(world, repeated, physics) == rain_by_cell(world, steady, physics)
-  expect year_of(world, repeated, physics).budget() == year_of(world, steady, physics).budget()
+  (repeated, given_once) = (by_cell(world, _ => wind), Winds.everywhere(wind))
+  expect rain_by_cell(world, repeated, physics) == rain_by_cell(world, given_once, physics)
+  expect year_of(world, repeated, physics).budget() == year_of(world, given_once, physics).budget()
 }
 
 test "the same wind in every cell gives exactly the answers of that wind everywhere" {
@@ -120,6 +120,13 @@ test "any wind is the same by cell as everywhere, at any settings" (
   physics: Physics,
 ) {
   expect_same_as_everywhere(wind, cell_km, physics)
+}
+
+test "a calm sea between winds that part waters both sides" {
+  world = level_map(5, 1, 200.0, 20.0, place => place.column == 2)
+  speeds = [-4.0, -4.0, 0.0, 8.0, 8.0]
+  winds = by_cell(world, place => Wind { east: speeds[place.column] })
+  expect rain_by_cell(world, winds) == [71_241, 81_660, 187_209, 87_225, 81_281]
 }
 
 test "an oval eddy draws no lines of rain" {
