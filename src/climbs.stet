@@ -23,7 +23,7 @@ pub proof fn rising_air_rains_on_the_slope(
   require flow.rain.size == surface.cells.size, flow.moving.size == surface.cells.size
 
   claim if plan(world, felt, season, physics) returns routes {
-    step = routes[cell].hop(side)
+    step = routes[cell].hops.at(side)
     level = felt.cells[cell]
     if step is :to(next, on_slope) and felt.cells[next] >= level {
       here = physics.sea_level_warmth(world.latitudes[surface.place(cell).row], season.sun_latitude)
@@ -46,11 +46,11 @@ pub proof fn rising_air_rains_on_the_slope(
     sea_level = row_warmths(world.latitudes, season, physics)
     here = surface.place(cell)
     prove if hop(world, felt, sea_level, season.winds, physics, here, side) returns planned {
-      routes[cell].hop(side) == planned
+      routes[cell].hops.at(side) == planned
     }
 
     prove surface.place(surface.index(there)) == there
-    if routes[cell].hop(side) is :to(_, on_slope) {
+    if routes[cell].hops.at(side) is :to(_, on_slope) {
       if_level = physics.share_dropped(sea_level[here.row], sea_level[there.row], lift: 0)
       prove on_slope >= if_level
       share.rounding_keeps_order(units, units, on_slope, if_level)
@@ -101,7 +101,7 @@ pub proof fn an_even_slope_only_wrings_out_cooling_air(
       and row_warmths(world.latitudes, season, physics) returns sea_level
       and neighbor(world, here, side) is some(there)
       and slope.spares(wind_between(season.winds, here, there), here.row, sea_level) {
-    routes[felt.index(here)].hop(side) is :to(_, dropped)
+    routes[felt.index(here)].hops.at(side) is :to(_, dropped)
       and dropped == physics.share_dropped(sea_level[here.row], sea_level[there.row], lift: 0)
   }
 
@@ -123,7 +123,7 @@ pub proof fn an_even_slope_only_wrings_out_cooling_air(
 
     prove if plan(world, felt, season, physics) returns routes
         and hop(world, felt, sea_level, season.winds, physics, here, side) returns planned {
-      routes[felt.index(here)].hop(side) == planned
+      routes[felt.index(here)].hops.at(side) == planned
     }
   }
 }

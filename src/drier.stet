@@ -1,10 +1,12 @@
 // Compares the water on two maps whose routes differ only in that some hops drop more. If the steep
 // map starts with no more water anywhere, it never has more, however the units are rounded.
 
+import ./fates { Fates }
 import ./flow { Flow, Split }
-import ./routes { Fork, Hop, Route }
+import ./routes { Hop, Route }
 import ./schedule { Schedule }
 import ./share { Share, nearest_part }
+import ./sides { Side }
 
 // `is_spared` marks the cells onto which each hop drops the same share on both maps.
 pub spec data TwoMaps { steep: [Route], gentle: [Route], is_spared: [Bool] }
@@ -16,17 +18,9 @@ pub spec fn TwoMaps.differ_only_in_drops(self) -> Bool {
 }
 
 pub spec fn is_steeper(steep: Route, gentle: Route, is_spared: [Bool]) -> Bool {
-  steep.rained == gentle.rained
-    and steep.aloft == gentle.aloft
-    and steep.zonal == gentle.zonal
-    and is_steeper_fork(steep.east_west, gentle.east_west, is_spared)
-    and is_steeper_fork(steep.north_south, gentle.north_south, is_spared)
-}
-
-spec fn is_steeper_fork(steep: Fork, gentle: Fork, is_spared: [Bool]) -> Bool {
-  steep.share == gentle.share
-    and drops_no_less(steep.first, gentle.first, is_spared)
-    and drops_no_less(steep.second, gentle.second, is_spared)
+  steep.fates == gentle.fates and every side: Side {
+    drops_no_less(steep.hops.at(side), gentle.hops.at(side), is_spared)
+  }
 }
 
 pub spec fn drops_no_less(steep: Hop, gentle: Hop, is_spared: [Bool]) -> Bool {
@@ -104,20 +98,23 @@ proof fn visit_keeps_order(dry: Flow, wet: Flow, cell: Int, maps: TwoMaps) {
 
   if 0 <= cell < maps.is_spared.size {
     (steep, gentle) = (maps.steep[cell], maps.gentle[cell])
-    (less, more) = (Split.of(dry.moving[cell], steep), Split.of(wet.moving[cell], gentle))
-    splitting_keeps_order(dry.moving[cell], wet.moving[cell], gentle)
+    fates = gentle.fates
+    (less, more) = (Split.of(dry.moving[cell], fates), Split.of(wet.moving[cell], fates))
+    splitting_keeps_order(dry.moving[cell], wet.moving[cell], fates)
     (dry_left, wet_left) = (dry.emptied(cell, less), wet.emptied(cell, more))
     dividing_keeps_order(
-      dry_left, wet_left, less.east_west, more.east_west, steep.east_west, gentle.east_west,
+      dry_left, wet_left, less.east_west, more.east_west, fates.east, :east, steep, gentle,
       maps.is_spared,
     )
     dividing_keeps_order(
-      dry_left.divided(less.east_west, steep.east_west),
-      wet_left.divided(more.east_west, gentle.east_west),
+      dry_left.divided(less.east_west, fates.east, steep.hops.east, steep.hops.west),
+      wet_left.divided(more.east_west, fates.east, gentle.hops.east, gentle.hops.west),
       less.north_south,
       more.north_south,
-      steep.north_south,
-      gentle.north_south,
+      fates.north,
+      :north,
+      steep,
+      gentle,
       maps.is_spared,
     )
   }
@@ -128,33 +125,52 @@ proof fn dividing_keeps_order(
   wet: Flow,
   less: Int,
   more: Int,
-  steep: Fork,
-  gentle: Fork,
+  share: Share,
+  side: Side,
+  steep: Route,
+  gentle: Route,
   is_spared: [Bool],
 ) {
-  require is_no_wetter(dry, wet, is_spared), is_steeper_fork(steep, gentle, is_spared)
+  require is_no_wetter(dry, wet, is_spared), is_steeper(steep, gentle, is_spared)
   require 0 <= less <= more
-  claim is_no_wetter(dry.divided(less, steep), wet.divided(more, gentle), is_spared)
 
-  (less_first, more_first) = (nearest_part(less, gentle.share), nearest_part(more, gentle.share))
-  drops_keep_order(less_first, more_first, steep.first, gentle.first)
-  drops_keep_order(less - less_first, more - more_first, steep.second, gentle.second)
+  spec opposite = side.opposite()
+
+  claim is_no_wetter(
+    dry.divided(less, share, steep.hops.at(side), steep.hops.at(opposite)),
+    wet.divided(more, share, gentle.hops.at(side), gentle.hops.at(opposite)),
+    is_spared,
+  )
+
+  (less_part, more_part) = (nearest_part(less, share), nearest_part(more, share))
+  drops_keep_order(less_part, more_part, steep.hops.at(side), gentle.hops.at(side))
+  drops_keep_order(
+    less - less_part,
+    more - more_part,
+    steep.hops.at(opposite),
+    gentle.hops.at(opposite),
+  )
 }
 
-proof fn splitting_keeps_order(less: Int, more: Int, route: Route) {
+proof fn splitting_keeps_order(less: Int, more: Int, fates: Fates) {
   require 0 <= less <= more
 
-  spec (a, b) = (Split.of(less, route), Split.of(more, route))
+  spec (a, b) = (Split.of(less, fates), Split.of(more, fates))
 
   claim 0 <= a.rained <= b.rained and 0 <= a.stayed <= b.stayed
   claim 0 <= a.east_west <= b.east_west and 0 <= a.north_south <= b.north_south
 
   // Each of the three shares is taken from what the ones before it leave.
-  parts_keep_order(less, more, route.rained, route.rained)
+  parts_keep_order(less, more, fates.rained, fates.rained)
 
-  // So what stays aloft is a share of what didn't fall, and the forks divide the rest.
-  parts_keep_order(less - a.rained, more - b.rained, route.aloft, route.aloft)
-  parts_keep_order(less - a.rained - a.stayed, more - b.rained - b.stayed, route.zonal, route.zonal)
+  // So what stays aloft is a share of what didn't fall, and the two axes divide the rest.
+  parts_keep_order(less - a.rained, more - b.rained, fates.aloft, fates.aloft)
+  parts_keep_order(
+    less - a.rained - a.stayed,
+    more - b.rained - b.stayed,
+    fates.east_west,
+    fates.east_west,
+  )
 }
 
 proof fn drops_keep_order(less: Int, more: Int, steep: Hop, gentle: Hop) {
@@ -197,21 +213,19 @@ proof fn visit_takes_water_or_does_nothing(flow: Flow, cell: Int, routes: [Route
   claim has_no_debt(next) and (next == flow or 0 <= next.moving.sum() < flow.moving.sum())
 
   if 0 <= cell < min(flow.moving.size, routes.size) {
-    (route, split) = (routes[cell], Split.of(flow.moving[cell], routes[cell]))
+    Route { fates, hops } = routes[cell]
+    split = Split.of(flow.moving[cell], fates)
     left = flow.emptied(cell, split)
-    dividing_adds_no_water(left, split.east_west, route.east_west)
-    dividing_adds_no_water(
-      left.divided(split.east_west, route.east_west),
-      split.north_south,
-      route.north_south,
-    )
+    dividing_adds_no_water(left, split.east_west, fates.east, hops.east, hops.west)
+    rest = left.divided(split.east_west, fates.east, hops.east, hops.west)
+    dividing_adds_no_water(rest, split.north_south, fates.north, hops.north, hops.south)
   }
 }
 
-proof fn dividing_adds_no_water(flow: Flow, units: Int, fork: Fork) {
+proof fn dividing_adds_no_water(flow: Flow, units: Int, share: Share, hop: Hop, opposite: Hop) {
   require has_no_debt(flow), units >= 0
 
-  spec next = flow.divided(units, fork)
+  spec next = flow.divided(units, share, hop, opposite)
 
   claim has_no_debt(next) and next.moving.sum() <= flow.moving.sum() + units
   claim if units == 0 { next == flow }

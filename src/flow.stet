@@ -3,12 +3,13 @@
 
 part climbs
 
+import ./fates { Fates }
 import ./grid { Grid, Place }
 import ./lift { Heading, blows_straight_out, ticks }
 import ./physics { Physics }
-import ./routes { Fork, Hop, Route, hop, plan, row_warmths }
+import ./routes { Hop, Route, hop, plan, row_warmths }
 import ./schedule { Schedule }
-import ./share { Units, nearest_part }
+import ./share { Share, Units, nearest_part }
 import ./sides { Side, neighbor, wind_between }
 import ./world { FeltHeight, Season, Wind, World }
 
@@ -31,29 +32,32 @@ pub spec fn Flow.crossed(self, units: Int, hop: Hop) -> Flow {
   Flow { ..self, moving: plus(@moving, cell, units - dropped), rain: plus(@rain, cell, dropped) }
 }
 
-pub spec fn Flow.divided(self, units: Int, fork: Fork) -> Flow {
-  first = nearest_part(units, fork.share)
-  @crossed(first, fork.first).crossed(units - first, fork.second)
+// A share of the units crosses one hop, and the rest cross the opposite one.
+pub spec fn Flow.divided(self, units: Int, share: Share, hop: Hop, opposite: Hop) -> Flow {
+  part = nearest_part(units, share)
+  @crossed(part, hop).crossed(units - part, opposite)
 }
 
-// Some of a cell's water falls and some stays aloft. All the rest goes to one of its two forks.
+// Some of a cell's water falls and some stays aloft. All the rest leaves along one axis or the
+// other.
 pub spec data Split { rained: Int, stayed: Int, east_west: Int, north_south: Int }
 
-pub spec fn Split.of(arrived: Int, route: Route) -> Split {
-  rained = min(max(nearest_part(arrived, route.rained), 1), arrived)
-  stayed = nearest_part(arrived - rained, route.aloft)
+pub spec fn Split.of(arrived: Int, fates: Fates) -> Split {
+  rained = min(max(nearest_part(arrived, fates.rained), 1), arrived)
+  stayed = nearest_part(arrived - rained, fates.aloft)
   leaving = arrived - rained - stayed
-  east_west = nearest_part(leaving, route.zonal)
+  east_west = nearest_part(leaving, fates.east_west)
   Split { rained, stayed, east_west, north_south: leaving - east_west }
 }
 
 pub spec fn Flow.visited(self, cell: Int, routes: [Route]) -> Flow {
   if not (0 <= cell < min(@moving.size, routes.size)) { return self }
 
-  split = Split.of(@moving[cell], routes[cell])
+  Route { fates, hops } = routes[cell]
+  split = Split.of(@moving[cell], fates)
   @emptied(cell, split)
-    .divided(split.east_west, routes[cell].east_west)
-    .divided(split.north_south, routes[cell].north_south)
+    .divided(split.east_west, fates.east, hops.east, hops.west)
+    .divided(split.north_south, fates.north, hops.north, hops.south)
 }
 
 pub spec fn Flow.emptied(self, cell: Int, split: Split) -> Flow {

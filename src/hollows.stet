@@ -1,11 +1,11 @@
 // Proves that hills which keep away from lower water are felt only near themselves, and fill none
 // of the hollow that the water makes in the felt plain. That's what hills.stet starts from.
 
-import ./grid { Grid, Place }
+import ./grid { Place }
 import ./hills { Raising, is_felt_as_raised, is_plain_with_hills }
 import ./means { Reach, grid_mean, mean_is_between, mean_is_local }
 import ./relief { are_means_of, own_heights }
-import ./world { FeltHeight, Height, World, per_meter }
+import ./world { Height, World, per_meter }
 
 pub spec fn is_near_a_hill(
   place: Place,

@@ -62,12 +62,15 @@ pub fn Heading.of<Sea: Owned>(
   here: Place,
   wind: Wind,
 ) -> Heading {
-  zonal: Side = if wind.east < 0.0 { :west } else { :east }
-  meridional: Side = if wind.north < 0.0 { :south } else { :north }
-  (start, end) = step_toward(world, here, meridional)
+  east_or_west: Side = if wind.east < 0.0 { :west } else { :east }
+  north_or_south: Side = if wind.north < 0.0 { :south } else { :north }
+  (start, end) = step_toward(world, here, north_or_south)
   Heading {
-    east_west: Leg { speed: ticks(wind.east), rise: rise_toward(world, felt, here, zonal) },
-    north_south: Leg { speed: ticks(wind.north), rise: rise_toward(world, felt, here, meridional) },
+    east_west: Leg { speed: ticks(wind.east), rise: rise_toward(world, felt, here, east_or_west) },
+    north_south: Leg {
+      speed: ticks(wind.north),
+      rise: rise_toward(world, felt, here, north_or_south),
+    },
     warming: max(sea_level[end.row] - sea_level[start.row], 0),
   }
 }
@@ -116,11 +119,13 @@ pub fn Heading.lift(self, side: Side) -> Chill {
   claim if @cooling() <= 0 { result == 0 }
 
   warming = @warming_per_leg()
-  by_row = chill_per_meter * @east_west.rise - warming
-  by_column = chill_per_meter * @north_south.rise - warming
+  east_west_chill = chill_per_meter * @east_west.rise - warming
+  north_south_chill = chill_per_meter * @north_south.rise - warming
   match side {
-    :east | :west => net_chill(@east_west.speed, by_row, @north_south.speed, by_column)
-    :north | :south => net_chill(@north_south.speed, by_column, @east_west.speed, by_row)
+    :east | :west =>
+      net_chill(@east_west.speed, east_west_chill, @north_south.speed, north_south_chill)
+    :north | :south =>
+      net_chill(@north_south.speed, north_south_chill, @east_west.speed, east_west_chill)
   }
 }
 
@@ -157,11 +162,12 @@ fn net_chill(speed: Ticks, chill: Int, other_speed: Ticks, other_chill: Int) -> 
 // Between them, the legs chill air by as much as it cools along the heading, apart from rounding.
 // So air that really climbs still rains.
 pub proof fn the_legs_add_up(heading: Heading) {
-  spec (zonal, meridional) = (heading.east_west.speed, heading.north_south.speed)
+  spec (east_west, north_south) = (heading.east_west, heading.north_south)
 
-  claim if heading.lift(:east) returns by_row and heading.lift(:north) returns by_column {
-    heading.cooling() - 2 * (zonal + meridional)
-      <= zonal * by_row + meridional * by_column
+  claim if heading.lift(:east) returns east_west_chill
+      and heading.lift(:north) returns north_south_chill {
+    heading.cooling() - 2 * (east_west.speed + north_south.speed)
+      <= east_west.speed * east_west_chill + north_south.speed * north_south_chill
       <= max(heading.cooling(), 0)
   }
 }

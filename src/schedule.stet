@@ -8,7 +8,7 @@
 import graph { Graph }
 import ./grid { Grid }
 import ./routes { Route }
-import ./sides { Side }
+import ./sides { BySide, Side }
 
 // The cells, in groups from upwind to downwind. A group is one cell, or cells that the wind joins
 // in loops, which are listed once for each Sweep. `group_ends` has the position in `cells` that
@@ -22,32 +22,25 @@ pub spec fn Schedule.group(self, number: Int) -> [u32] {
 }
 
 pub fn Schedule.of<T: Owned>(map: Grid<T>, routes: [Route]) -> Schedule {
-  exits = Grid.from_cells(map.columns, map.rows, routes.map(route => Exits.of(route)))
+  exits = Grid.from_cells(map.columns, map.rows, routes.map(route => exits_of(route)))
     else panic("each cell has a route")
 
   in_order(exits)
 }
 
 // The cells that water goes to from one cell.
-data Exits { east: u32?, west: u32?, north: u32?, south: u32? }
+type Exits = BySide<u32?>
 
-fn Exits.of(route: Route) -> Exits {
-  Exits {
-    east: exit(route, :east),
-    west: exit(route, :west),
-    north: exit(route, :north),
-    south: exit(route, :south),
-  }
-}
-
-fn exit(route: Route, side: Side) -> u32? {
-  if route.takes(side) and route.hop(side) is :to(cell, _) { cell } else { none }
+fn exits_of(route: Route) -> Exits {
+  Exits.of(side => {
+    if route.fates.takes(side) and route.hops.at(side) is :to(cell, _) { cell } else { none }
+  })
 }
 
 fn in_order(map: Grid<Exits>) -> Schedule {
   downwind = Graph.of(map.cells, (edit edges, exits) => {
-    for next in [exits.east, exits.west, exits.north, exits.south] {
-      if next is some(cell) { edges.add(cell) }
+    for side in Side.all {
+      if exits.at(side) is some(cell) { edges.add(cell) }
     }
   })
 

@@ -61,10 +61,10 @@ test "one pass carries water around the world in a westerly that wavers" {
 fn drift(map: Grid<Route>, start: Place, heading: Side, edit rng: random.Rng) -> List<Size> {
   var path = List<Size>(), here = start
   while map.has(here)
-      and map.at(here).takes(heading)
-      and not map.at(here).takes(heading.opposite()) {
+      and map.at(here).fates.takes(heading)
+      and not map.at(here).fates.takes(heading.opposite()) {
     path.push(map.index(here))
-    step = rng.choice(Side.all.filter(side => map.at(here).takes(side))) else break
+    step = rng.choice(Side.all.filter(side => map.at(here).fates.takes(side))) else break
     here = Place { column: here.column + step.columns, row: here.row + step.rows }
   }
 

@@ -29,6 +29,27 @@ pub fn Side.outward(self, wind: Wind) -> F64 {
   }
 }
 
+// One value for each of a cell's sides.
+pub data BySide<T: Owned> { east: T, west: T, north: T, south: T }
+
+pub fn BySide.of(value_at: fn(Side) -> T) -> BySide<T> {
+  BySide {
+    east: value_at(:east),
+    west: value_at(:west),
+    north: value_at(:north),
+    south: value_at(:south),
+  }
+}
+
+pub fn BySide.at<T: Owned + Copy>(self, side: Side) -> T {
+  match side {
+    :east => @east
+    :west => @west
+    :north => @north
+    :south => @south
+  }
+}
+
 // Returns the place that's beyond a side, or none if that's off the map.
 pub fn neighbor<Sea: Owned>(world: World<Sea>, place: Place, side: Side) -> Place? {
   var next = Place { column: place.column + side.columns, row: place.row + side.rows }
@@ -45,45 +66,40 @@ pub fn wind_between(winds: Winds, here: Place, there: Place) -> Wind {
 }
 
 // The speed at which air leaves a cell by each side, which is negative where it enters.
-pub data Outflow { east: SideSpeed, west: SideSpeed, north: SideSpeed, south: SideSpeed }
+pub type Outflow = BySide<SideSpeed>
 
 // At the map's edge, this can be up to twice the fastest Speed.
 type SideSpeed = F64 where -2000.0 <= it <= 2000.0
 
-pub fn Outflow.of<Sea: Owned>(world: World<Sea>, winds: Winds, place: Place) -> Outflow {
+pub fn outflow_at<Sea: Owned>(world: World<Sea>, winds: Winds, place: Place) -> Outflow {
   require world.surface.has(place)
 
   // Air only enters a neighbor if one of the two cells' winds blows that way.
   claim every side: Side {
-    if result.by(side) > 0.0 and neighbor(world, place, side) is some(there) {
+    if result.at(side) > 0.0 and neighbor(world, place, side) is some(there) {
       side.outward(winds.at(place)) > 0.0 or side.outward(winds.at(there)) > 0.0
     }
   }
 
   // Where the neighbors have the same wind, air goes just as that blows, and none piles up.
   claim if is_even_around(world, winds, place) {
-    result.piling_up() == 0.0
-      and every side: Side { result.by(side) == side.outward(winds.at(place)) }
+    piling_up(result) == 0.0
+      and every side: Side { result.at(side) == side.outward(winds.at(place)) }
   }
 
   if winds is :everywhere(Wind { east, north }) {
     return Outflow { east, west: -east, north, south: -north }
   }
 
-  var outflow = Outflow {
-    east: speed_out(world, winds, place, :east),
-    west: speed_out(world, winds, place, :west),
-    north: speed_out(world, winds, place, :north),
-    south: speed_out(world, winds, place, :south),
-  }
+  var outflow = Outflow.of(side => speed_out(world, winds, place, side))
 
   // Winds that spread one way and meet the other would seem to pile air up all along the map's
   // edge, if they stopped spreading there.
-  if outflow.piling_up() > 0.0 {
-    outflow.east += min(gain_at_edge(world, winds, place, :east), outflow.piling_up())
-    outflow.west += min(gain_at_edge(world, winds, place, :west), outflow.piling_up())
-    outflow.north += min(gain_at_edge(world, winds, place, :north), outflow.piling_up())
-    outflow.south += min(gain_at_edge(world, winds, place, :south), outflow.piling_up())
+  if piling_up(outflow) > 0.0 {
+    outflow.east += min(gain_at_edge(world, winds, place, :east), piling_up(outflow))
+    outflow.west += min(gain_at_edge(world, winds, place, :west), piling_up(outflow))
+    outflow.north += min(gain_at_edge(world, winds, place, :north), piling_up(outflow))
+    outflow.south += min(gain_at_edge(world, winds, place, :south), piling_up(outflow))
   }
 
   outflow
@@ -95,17 +111,10 @@ spec fn is_even_around<Sea: Owned>(world: World<Sea>, winds: Winds, place: Place
   }
 }
 
-pub fn Outflow.by(self, side: Side) -> F64 {
-  match side {
-    :east => @east
-    :west => @west
-    :north => @north
-    :south => @south
-  }
-}
-
 // How much faster air enters the cell than it leaves.
-pub fn Outflow.piling_up(self) -> F64 { max(-((@east + @west) + (@north + @south)), 0.0) }
+pub fn piling_up(outflow: Outflow) -> F64 {
+  max(-((outflow.east + outflow.west) + (outflow.north + outflow.south)), 0.0)
+}
 
 // At the map's edge, the wind is the cell's own.
 fn speed_out<Sea: Owned>(world: World<Sea>, winds: Winds, place: Place, side: Side) -> F64 {

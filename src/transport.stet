@@ -1,9 +1,9 @@
 // Carries water along one season's routes, a whole unit at a time.
 
 import ./flow { Flow, dry_cell_is_skipped, dry_cells_are_skipped }
-import ./routes { Fork, Hop, Route }
+import ./routes { Hop, Route }
 import ./schedule { Schedule }
-import ./share { Units, part_of, whole }
+import ./share { Share, Units, part_of, whole }
 
 // Where the water ended up. The lists have an item for each cell.
 pub data Outcome { rain: List<Units>, aloft: List<Units>, blown_off: Units }
@@ -89,31 +89,39 @@ fn Outcome.empty_cell(edit self, edit water: [Units], cell: Size, routes: [Route
   // Every visit takes something out of the wind, so water can't go around a loop forever.
   claim water.sum() < (old water).sum()
 
-  route = routes[cell]
+  Route { fates, hops } = routes[cell]
   arrived = replace(edit water[cell], 0)
-  rained = max(part_of(arrived, route.rained), 1)
-  aloft = part_of(arrived - rained, route.aloft)
+  rained = max(part_of(arrived, fates.rained), 1)
+  aloft = part_of(arrived - rained, fates.aloft)
   @rain[cell] += rained
   @aloft[cell] += aloft
 
   leaving = arrived - rained - aloft
-  zonal = part_of(leaving, route.zonal)
-  @divide(edit water, zonal, route.east_west)
-  @divide(edit water, leaving - zonal, route.north_south)
+  east_west = part_of(leaving, fates.east_west)
+  @divide(edit water, east_west, fates.east, hops.east, hops.west)
+  @divide(edit water, leaving - east_west, fates.north, hops.north, hops.south)
 }
 
-fn Outcome.divide(edit self, edit water: [Units], units: Units, fork: Fork) {
+// Sends a share of the units across one hop, and the rest across the opposite one.
+fn Outcome.divide(
+  edit self,
+  edit water: [Units],
+  units: Units,
+  share: Share,
+  hop: Hop,
+  opposite: Hop,
+) {
   claim @total() + water.sum() == (old self).total() + (old water).sum() + units
   claim water.sum() <= (old water).sum() + units
-  claim @flow(water) == (old self).flow(old water).divided(units, fork)
+  claim @flow(water) == (old self).flow(old water).divided(units, share, hop, opposite)
 
-  // Nearly all air takes just one side of a fork, and skipping the other saves time.
-  if fork.share == whole { return @send(edit water, units, fork.first) }
-  if fork.share == 0 { return @send(edit water, units, fork.second) }
+  // Nearly all air takes just one of the two, and skipping the other saves time.
+  if share == whole { return @send(edit water, units, hop) }
+  if share == 0 { return @send(edit water, units, opposite) }
 
-  first = part_of(units, fork.share)
-  @send(edit water, first, fork.first)
-  @send(edit water, units - first, fork.second)
+  part = part_of(units, share)
+  @send(edit water, part, hop)
+  @send(edit water, units - part, opposite)
 }
 
 fn Outcome.send(edit self, edit water: [Units], units: Units, hop: Hop) {

@@ -1,13 +1,17 @@
-fn only(hop: Hop) -> Fork { Fork { share: whole, first: hop, second: :off_map } }
+import ./fates { Fates }
+import ./sides { BySide }
 
-// A tenth falls, a ninth of the rest stays, and all that's left goes east or west.
+// A tenth falls, a ninth of the rest stays, and all that's left goes east.
 fn toward(hop: Hop) -> Route {
   Route {
-    rained: whole / 10,
-    aloft: whole / 9,
-    zonal: whole,
-    east_west: only(hop),
-    north_south: only(:off_map),
+    fates: Fates {
+      rained: whole / 10,
+      aloft: whole / 9,
+      east_west: whole,
+      east: whole,
+      north: whole,
+    },
+    hops: BySide { east: hop, west: :off_map, north: :off_map, south: :off_map },
   }
 }
 
@@ -22,19 +26,24 @@ test "water is passed downwind, and what a climb drops falls on the cell that's 
 }
 
 test "a slanting wind splits the water between two neighbors" {
-  slanting = Route { ..toward(:to(0, 0)), zonal: whole / 4, north_south: only(:to(1, 0)) }
+  var slanting = toward(:to(0, 0))
+  slanting.fates.east_west = whole / 4
+  slanting.hops.north = :to(1, 0)
   expect carry_as_one_group([toward(:off_map), toward(:off_map), slanting], [0, 0, 1000]).rain
     == [20, 60, 100]
 }
 
 test "winds that part send the water both ways" {
-  east_west = Fork { share: whole / 4, first: :to(0, 0), second: :to(1, 0) }
-  parting = Route { ..toward(:off_map), east_west }
+  var parting = toward(:to(0, 0))
+  parting.fates.east = whole / 4
+  parting.hops.west = :to(1, 0)
   expect carry_as_one_group([toward(:off_map), toward(:off_map), parting], [0, 0, 1000]).rain
     == [20, 60, 100]
 }
 
 test "a loop runs dry even if its shares round to nothing" {
-  circling = Route { ..toward(:to(0, 0)), rained: 0, aloft: 0 }
+  var circling = toward(:to(0, 0))
+  circling.fates.rained = 0
+  circling.fates.aloft = 0
   expect carry_as_one_group([circling], [50]) == Outcome { rain: [50], aloft: [0], blown_off: 0 }
 }

@@ -1,14 +1,16 @@
 import random
+import ./fates { Fates }
 import ./grid { Grid }
 import ./relief { felt_heights }
 import ./share { whole }
+import ./sides { BySide }
 import ./world { Latitude, Wind }
 
 // On a map of one cell, half the water falls, a quarter stays and a quarter leaves.
 fn showery(evaporation: Units) -> Weather {
   half: u32 = whole / 2
-  away = routes.Fork { share: 0, first: :off_map, second: :off_map }
-  route = Route { rained: half, aloft: half, zonal: 0, east_west: away, north_south: away }
+  fates = Fates { rained: half, aloft: half, east_west: 0, east: 0, north: 0 }
+  route = Route { fates, hops: BySide<routes.Hop>.of(_ => :off_map) }
   schedule = Schedule { cells: [0], group_ends: [1] }
   Weather { routes: [route], schedule, evaporation: [evaporation] }
 }

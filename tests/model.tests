@@ -158,25 +158,25 @@ fn Scene.chill(
   felt_km: [F64],
   cell: Int,
   next: Int,
-  is_zonal: Bool,
+  is_east_west: Bool,
 ) -> F64 {
   east = (wind(season, cell).0 + wind(season, next).0) / 2.0
   north = (wind(season, cell).1 + wind(season, next).1) / 2.0
   (right, down) = (if east < 0.0 { -1 } else { 1 }, if north < 0.0 { 1 } else { -1 })
-  zonal = east.abs() / (east.abs() + north.abs())
-  meridional = north.abs() / (east.abs() + north.abs())
+  east_west_part = east.abs() / (east.abs() + north.abs())
+  north_south_part = north.abs() / (east.abs() + north.abs())
 
   (start, end) = @ends(cell, 0, down)
-  warming = meridional * max(-@colder_latitude(celsius, start, end), 0.0)
-  by_row = 6.5 * @km_climbed(felt_km, cell, right, 0) - warming
-  by_column = 6.5 * @km_climbed(felt_km, cell, 0, down) - warming
+  warming = north_south_part * max(-@colder_latitude(celsius, start, end), 0.0)
+  east_west_chill = 6.5 * @km_climbed(felt_km, cell, right, 0) - warming
+  north_south_chill = 6.5 * @km_climbed(felt_km, cell, 0, down) - warming
 
   // A step cools the air by no more than it would alone, nor than the whole heading does.
-  along_heading = zonal * by_row + meridional * by_column
-  lift = if is_zonal {
-    min(by_row, along_heading / zonal)
+  along_heading = east_west_part * east_west_chill + north_south_part * north_south_chill
+  lift = if is_east_west {
+    min(east_west_chill, along_heading / east_west_part)
   } else {
-    min(by_column, along_heading / meridional)
+    min(north_south_chill, along_heading / north_south_part)
   }
 
   max(@colder_latitude(celsius, cell, next), 0.0) + max(lift, 0.0)
@@ -242,7 +242,7 @@ fn Model.spread(
     sent = per_speed * max(speeds[way], 0.0)
     if scene.beside(cell, right, down) is some(next) {
       chill = if sent > 0.0 {
-        scene.chill(season, celsius, felt_km, cell, next, is_zonal: down == 0)
+        scene.chill(season, celsius, felt_km, cell, next, is_east_west: down == 0)
       } else {
         0.0
       }
