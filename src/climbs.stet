@@ -43,15 +43,13 @@ pub proof fn rising_air_rains_on_the_slope(
 
   if plan(world, felt, season, physics) returns routes
       and neighbor(world, surface.place(cell), side) is some(there) {
-    sea_level = row_warmths(world.latitudes, season, physics)
+    map = SeasonMap.of(world, felt, season, physics)
     here = surface.place(cell)
-    prove if hop(world, felt, sea_level, season.winds, physics, here, side) returns planned {
-      routes[cell].hops.at(side) == planned
-    }
+    prove if hop(map, physics, here, side) returns planned { routes[cell].hops.at(side) == planned }
 
     prove surface.place(surface.index(there)) == there
     if routes[cell].hops.at(side) is :to(_, on_slope) {
-      if_level = physics.share_dropped(sea_level[here.row], sea_level[there.row], lift: 0)
+      if_level = physics.share_dropped(map.sea_level[here.row], map.sea_level[there.row], lift: 0)
       prove on_slope >= if_level
       share.rounding_keeps_order(units, units, on_slope, if_level)
     }
@@ -105,25 +103,56 @@ pub proof fn an_even_slope_only_wrings_out_cooling_air(
       and dropped == physics.share_dropped(sea_level[here.row], sea_level[there.row], lift: 0)
   }
 
-  if row_warmths(world.latitudes, season, physics) returns sea_level
+  if SeasonMap.of(world, felt, season, physics) returns map
       and neighbor(world, here, side) is some(there)
-      and wind_between(season.winds, here, there) returns wind {
-    prove if Heading.of(world, felt, sea_level, here, wind) returns heading {
-      heading.east_west.rise == if wind.east < 0.0 { -slope.east } else { slope.east }
-    }
-
-    prove if Heading.of(world, felt, sea_level, here, wind) returns heading {
-      heading.north_south.rise == if wind.north < 0.0 { -slope.north } else { slope.north }
-    }
-
-    prove if slope.spares(wind, here.row, sea_level)
-        and Heading.of(world, felt, sea_level, here, wind) returns heading {
-      heading.cooling() <= 0
-    }
-
-    prove if plan(world, felt, season, physics) returns routes
-        and hop(world, felt, sea_level, season.winds, physics, here, side) returns planned {
-      routes[felt.index(here)].hops.at(side) == planned
+      and wind_between(season.winds, here, there) returns wind
+      and slope.spares(wind, here.row, map.sea_level) {
+    prove identical(wind_between(map.winds, here, there), wind)
+    spared_air_is_not_lifted(map, physics, slope, here, there, side)
+    prove if plan(world, felt, season, physics) returns routes {
+      routes[felt.index(here)].hops.at(side) == hop(map, physics, here, side)
     }
   }
+}
+
+proof fn spared_air_is_not_lifted(
+  map: SeasonMap<Int>,
+  physics: Physics,
+  slope: Slope,
+  here: Place,
+  there: Place,
+  side: Side,
+) {
+  require map.world.surface.has(here), map.sea_level.size == map.felt.rows
+  require map.felt.columns == map.world.surface.columns, map.felt.rows == map.world.surface.rows
+  require slope.surrounds(here, map.world, map.felt), neighbor(map.world, here, side) == there
+  require slope.spares(wind_between(map.winds, here, there), here.row, map.sea_level)
+
+  claim if hop(map, physics, here, side) returns planned {
+    planned is :to(_, dropped)
+      and dropped
+        == physics.share_dropped(map.sea_level[here.row], map.sea_level[there.row], lift: 0)
+  }
+
+  wind = wind_between(map.winds, here, there)
+  if Heading.of(map, here, wind) returns heading {
+    spared_air_does_not_cool(slope, wind, here.row, map.sea_level, heading)
+  }
+}
+
+proof fn spared_air_does_not_cool(
+  slope: Slope,
+  wind: Wind,
+  row: Int,
+  sea_level: [Int],
+  heading: Heading,
+) {
+  require 0 < row < sea_level.size - 1, slope.spares(wind, row, sea_level)
+  require heading.east_west.speed == ticks(wind.east),
+    heading.north_south.speed == ticks(wind.north)
+  require heading.east_west.rise == if wind.east < 0.0 { -slope.east } else { slope.east }
+  require heading.north_south.rise == if wind.north < 0.0 { -slope.north } else { slope.north }
+  require heading.warming
+    == max(sea_level[if wind.north < 0.0 { row + 1 } else { row - 1 }] - sea_level[row], 0)
+  claim heading.cooling() <= 0
 }

@@ -5,10 +5,11 @@ part climbs
 
 import ./fates { Fates }
 import ./grid { Grid, Place }
-import ./lift { Heading, blows_straight_out, ticks }
+import ./lift { Heading, blows_straight_out, lift_toward, ticks }
 import ./physics { Physics }
-import ./routes { Hop, Route, hop, plan, row_warmths }
+import ./routes { Hop, Route, hop, plan }
 import ./schedule { Schedule }
+import ./season_map { SeasonMap, row_warmths }
 import ./share { Share, Units, nearest_part }
 import ./sides { Side, neighbor, wind_between }
 import ./world { FeltHeight, Season, Wind, World }

@@ -4,14 +4,15 @@
 import ./drier { TwoMaps, carrying_keeps_order, drops_no_less, is_no_wetter, is_steeper }
 import ./flow { Flow }
 import ./grid { Grid, Place }
-import ./lift { Heading, lift_toward, rise_toward }
-import ./physics { Physics, SeaLevelWarmth, rising_air_never_drops_less }
-import ./routes { hop, plan, row_warmths }
+import ./lift { Heading, lift_toward }
+import ./physics { Physics, rising_air_never_drops_less }
+import ./routes { hop, plan }
 import ./schedule { Schedule }
+import ./season_map { SeasonMap }
 import ./share { Units }
 import ./sides { Side, neighbor, wind_between }
 import ./smoothing { prevailing }
-import ./world { FeltHeight, Height, Season, Surface, Winds, World, per_meter }
+import ./world { FeltHeight, Height, Season, Surface, World, per_meter }
 import ./year { Weather, flow_from, moistened, weathers_of }
 
 // The two worlds are the same but for some land that's higher in `hilly`. In `plain`, all the land
@@ -76,6 +77,16 @@ pub spec fn Raising.unraised(self) -> [Bool] {
     .map(cell => @hilly.surface.cells.get(cell) == @plain.surface.cells.get(cell))
 }
 
+// These are the two maps as the air meets them in some one season.
+spec fn Raising.is_met_as(self, plain: SeasonMap<Int>, hilly: SeasonMap<Int>) -> Bool {
+  identical(plain.world, @plain)
+    and identical(hilly.world, @hilly)
+    and plain.felt == @felt_plain
+    and hilly.felt == @felt_hilly
+    and identical(hilly.winds, plain.winds)
+    and hilly.sea_level == plain.sea_level
+}
+
 proof fn hills_only_steepen_routes(raising: Raising, season: Season, physics: Physics) {
   require raising.fills_no_hollow()
   claim if plan(raising.plain, raising.felt_plain, season, physics) returns gentle
@@ -88,12 +99,13 @@ proof fn hills_only_steepen_routes(raising: Raising, season: Season, physics: Ph
       and plan(hilly, felt_hilly, season, physics) returns steep {
     is_spared = raising.spared()
     prove every cell in 0..gentle.size { is_steeper(steep[cell], gentle[cell], is_spared) } by {
-      sea_level = row_warmths(plain.latitudes, season, physics)
+      flat = SeasonMap.of(plain, felt_plain, season, physics)
+      raised = SeasonMap.of(hilly, felt_hilly, season, physics)
       here = plain.surface.place(cell)
-      hills_only_steepen_a_hop(raising, sea_level, season.winds, physics, here, :east)
-      hills_only_steepen_a_hop(raising, sea_level, season.winds, physics, here, :west)
-      hills_only_steepen_a_hop(raising, sea_level, season.winds, physics, here, :north)
-      hills_only_steepen_a_hop(raising, sea_level, season.winds, physics, here, :south)
+      hills_only_steepen_a_hop(raising, flat, raised, physics, here, :east)
+      hills_only_steepen_a_hop(raising, flat, raised, physics, here, :west)
+      hills_only_steepen_a_hop(raising, flat, raised, physics, here, :north)
+      hills_only_steepen_a_hop(raising, flat, raised, physics, here, :south)
     }
   }
 }
@@ -102,28 +114,25 @@ proof fn hills_only_steepen_routes(raising: Raising, season: Season, physics: Ph
 // a cell that's felt as it was. So neither a hill's foot nor anything beyond it can gain rain.
 proof fn hills_only_steepen_a_hop(
   raising: Raising,
-  sea_level: [SeaLevelWarmth],
-  winds: Winds,
+  plain: SeasonMap<Int>,
+  hilly: SeasonMap<Int>,
   physics: Physics,
   here: Place,
   side: Side,
 ) {
-  spec (plain, hilly) = (raising.plain, raising.hilly)
+  require raising.fills_no_hollow(), raising.is_met_as(plain, hilly)
+  require plain.felt.has(here), plain.sea_level.size == plain.felt.rows
 
-  require raising.fills_no_hollow(), plain.surface.has(here), sea_level.size == plain.surface.rows
-
-  claim if hop(plain, raising.felt_plain, sea_level, winds, physics, here, side) returns gentle
-      and hop(hilly, raising.felt_hilly, sea_level, winds, physics, here, side) returns steep {
+  claim if hop(plain, physics, here, side) returns gentle
+      and hop(hilly, physics, here, side) returns steep {
     drops_no_less(steep, gentle, raising.spared())
   }
 
-  if neighbor(plain, here, side) is some(there) {
-    (before, after) = (sea_level[here.row], sea_level[there.row])
-    if lift_toward(plain, raising.felt_plain, sea_level, winds, here, there, side) returns low
-        and lift_toward(
-          hilly, raising.felt_hilly, sea_level, winds, here, there, side,
-        ) returns high {
-      hills_only_lift_air(raising, sea_level, winds, here, there, side)
+  if neighbor(plain.world, here, side) is some(there) {
+    (before, after) = (plain.sea_level[here.row], plain.sea_level[there.row])
+    if lift_toward(plain, here, there, side) returns low
+        and lift_toward(hilly, here, there, side) returns high {
+      hills_only_lift_air(raising, plain, hilly, here, there, side)
       rising_air_never_drops_less(physics, before, after, low, high, 0)
     }
   }
@@ -131,44 +140,54 @@ proof fn hills_only_steepen_a_hop(
 
 proof fn hills_only_lift_air(
   raising: Raising,
-  sea_level: [SeaLevelWarmth],
-  winds: Winds,
+  plain: SeasonMap<Int>,
+  hilly: SeasonMap<Int>,
   here: Place,
   there: Place,
   side: Side,
 ) {
-  spec (plain, hilly, felt_plain, felt_hilly) =
-    (raising.plain, raising.hilly, raising.felt_plain, raising.felt_hilly)
+  require raising.fills_no_hollow(), raising.is_met_as(plain, hilly)
+  require plain.felt.has(here), neighbor(plain.world, here, side) == there
 
-  require raising.fills_no_hollow(), plain.surface.has(here), neighbor(plain, here, side) == there
-
-  claim if lift_toward(plain, felt_plain, sea_level, winds, here, there, side) returns low
-      and lift_toward(hilly, felt_hilly, sea_level, winds, here, there, side) returns high {
-    if felt_hilly.at(there) == felt_plain.at(there) { high == low } else { high >= low }
+  claim if lift_toward(plain, here, there, side) returns low
+      and lift_toward(hilly, here, there, side) returns high {
+    if hilly.felt.at(there) == plain.felt.at(there) { high == low } else { high >= low }
   }
 
   // Air is only lifted on the plain as it leaves a hollow.
-  depth = raising.level * per_meter - felt_plain.at(here)
-  prove is_felt_as_raised(felt_plain.at(here), felt_hilly.at(here), raising.level * per_meter)
-  prove is_felt_as_raised(felt_plain.at(there), felt_hilly.at(there), raising.level * per_meter)
+  depth = raising.level * per_meter - plain.felt.at(here)
+  prove is_felt_as_raised(plain.felt.at(here), hilly.felt.at(here), raising.level * per_meter)
+  prove is_felt_as_raised(plain.felt.at(there), hilly.felt.at(there), raising.level * per_meter)
   if depth > 0
-      and wind_between(winds, here, there) returns wind
-      and Heading.of(plain, felt_plain, sea_level, here, wind) returns gentle
-      and Heading.of(hilly, felt_hilly, sea_level, here, wind) returns steep {
-    hills_only_raise_a_rim(raising, here, if wind.east < 0.0 { :west } else { :east })
-    hills_only_raise_a_rim(raising, here, if wind.north < 0.0 { :south } else { :north })
+      and wind_between(plain.winds, here, there) returns wind
+      and Heading.of(plain, here, wind) returns gentle
+      and Heading.of(hilly, here, wind) returns steep {
+    hills_only_raise_a_rim(raising, plain, hilly, here, if wind.east < 0.0 { :west } else { :east })
+    hills_only_raise_a_rim(
+      raising,
+      plain,
+      hilly,
+      here,
+      if wind.north < 0.0 { :south } else { :north },
+    )
     a_higher_rim_only_lifts_its_own_leg(gentle, steep, depth, side)
   }
 }
 
-proof fn hills_only_raise_a_rim(raising: Raising, here: Place, side: Side) {
-  require raising.fills_no_hollow(), raising.plain.surface.has(here)
+proof fn hills_only_raise_a_rim(
+  raising: Raising,
+  plain: SeasonMap<Int>,
+  hilly: SeasonMap<Int>,
+  here: Place,
+  side: Side,
+) {
+  require raising.fills_no_hollow(), raising.is_met_as(plain, hilly), plain.felt.has(here)
 
-  spec depth = raising.level * per_meter - raising.felt_plain.at(here)
+  spec depth = raising.level * per_meter - plain.felt.at(here)
 
   claim if depth > 0
-      and rise_toward(raising.plain, raising.felt_plain, here, side) returns before
-      and rise_toward(raising.hilly, raising.felt_hilly, here, side) returns after {
+      and plain.rise_toward(here, side) returns before
+      and hilly.rise_toward(here, side) returns after {
     is_felt_as_raised(before, after, depth)
   }
 }

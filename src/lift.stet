@@ -4,36 +4,37 @@
 // while the other descends. So a leg's climb only counts for what the other's descent doesn't make
 // up.
 
-import ./grid { Grid, Place }
-import ./physics { Chill, SeaLevelWarmth, chill_per_meter, per_degree }
+import ./grid { Place }
+import ./physics { Chill, chill_per_meter }
+import ./season_map { Rise, SeasonMap, Warming }
 import ./sides { Side, neighbor, wind_between }
 import ./smoothing { ticks_per_speed }
-import ./world { FeltHeight, Speed, Wind, Winds, World, per_meter }
+import ./world { Speed, Wind, per_meter }
 
 // How much the ground chills the air that goes from here to there, which is beyond this side.
 pub fn lift_toward<Sea: Owned>(
-  world: World<Sea>,
-  felt: Grid<FeltHeight>,
-  sea_level: [SeaLevelWarmth],
-  winds: Winds,
+  map: SeasonMap<Sea>,
   here: Place,
   there: Place,
   side: Side,
 ) -> Chill {
   // Every climb counts, if the wind blows straight up it and the latitude is no warmer.
-  claim if neighbor(world, here, side) == there
-      and wind_between(winds, here, there) returns between
+  claim if neighbor(map.world, here, side) == there
+      and wind_between(map.winds, here, there) returns between
       and blows_straight_out(between, side) {
-    if felt.at(there) > felt.at(here) and sea_level[there.row] <= sea_level[here.row] { result > 0 }
+    if map.felt.at(there) > map.felt.at(here)
+        and map.sea_level[there.row] <= map.sea_level[here.row] {
+      result > 0
+    }
   }
 
   // A descent counts as level ground. If its warming could offset the chill of a colder latitude,
   // air would bring more water over a hill than it does across a plain.
-  if felt.at(there) <= felt.at(here) { return 0 }
+  if map.felt.at(there) <= map.felt.at(here) { return 0 }
 
-  wind = wind_between(winds, here, there)
+  wind = wind_between(map.winds, here, there)
   if side.outward(wind) <= 0.0 { return 0 }
-  Heading.of(world, felt, sea_level, here, wind).lift(side)
+  Heading.of(map, here, wind).lift(side)
 }
 
 pub spec fn blows_straight_out(wind: Wind, side: Side) -> Bool {
@@ -46,32 +47,16 @@ pub data Leg { speed: Ticks, rise: Rise }
 
 pub type Ticks = Int where it >= 0
 
-// From one cell's felt height to the next's, in micrometers.
-pub type Rise = Int where -200_000 * per_meter <= it <= 200_000 * per_meter
-
-// How much warmer the next row's latitude is, in the units of Warmth. It's 0 if that's colder.
-pub type Warming = Int where 0 <= it <= 400 * per_degree
-
 // A wind, and what lies ahead of it.
 pub data Heading { east_west: Leg, north_south: Leg, warming: Warming }
 
-pub fn Heading.of<Sea: Owned>(
-  world: World<Sea>,
-  felt: Grid<FeltHeight>,
-  sea_level: [SeaLevelWarmth],
-  here: Place,
-  wind: Wind,
-) -> Heading {
+pub fn Heading.of<Sea: Owned>(map: SeasonMap<Sea>, here: Place, wind: Wind) -> Heading {
   east_or_west: Side = if wind.east < 0.0 { :west } else { :east }
   north_or_south: Side = if wind.north < 0.0 { :south } else { :north }
-  (start, end) = step_toward(world, here, north_or_south)
   Heading {
-    east_west: Leg { speed: ticks(wind.east), rise: rise_toward(world, felt, here, east_or_west) },
-    north_south: Leg {
-      speed: ticks(wind.north),
-      rise: rise_toward(world, felt, here, north_or_south),
-    },
-    warming: max(sea_level[end.row] - sea_level[start.row], 0),
+    east_west: Leg { speed: ticks(wind.east), rise: map.rise_toward(here, east_or_west) },
+    north_south: Leg { speed: ticks(wind.north), rise: map.rise_toward(here, north_or_south) },
+    warming: map.warming_toward(here, north_or_south),
   }
 }
 
@@ -79,32 +64,6 @@ pub fn Heading.of<Sea: Owned>(
 pub fn ticks(speed: Speed) -> Ticks {
   if speed == 0.0 { return 0 }
   max((speed.abs() * ticks_per_speed).to_int() else panic("a Speed's ticks fit an Int"), 1)
-}
-
-// Returns where the step toward a side starts and ends. At the map's edge, the step that led there
-// stands in for it.
-fn step_toward<Sea: Owned>(world: World<Sea>, here: Place, side: Side) -> (Place, Place) {
-  if neighbor(world, here, side) is some(ahead) { return (here, ahead) }
-  (neighbor(world, here, side.opposite()) else here, here)
-}
-
-pub fn rise_toward<Sea: Owned>(
-  world: World<Sea>,
-  felt: Grid<FeltHeight>,
-  here: Place,
-  side: Side,
-) -> Rise {
-  // Beyond a hollow on the map's edge, the ground is taken as level. Otherwise a hill behind it
-  // would look like a descent ahead, and let more water through to the plain.
-  if neighbor(world, here, side) is none and may_be_hollow(world, felt, here) { return 0 }
-
-  (start, end) = step_toward(world, here, side)
-  felt.at(end) - felt.at(start)
-}
-
-fn may_be_hollow<Sea: Owned>(world: World<Sea>, felt: Grid<FeltHeight>, here: Place) -> Bool {
-  :land(height) = world.surface.at(here) else return true
-  felt.at(here) < height * per_meter
 }
 
 // How fast air cools along the heading, as a Chill times a speed. That's its climb's cooling, less

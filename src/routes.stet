@@ -4,10 +4,11 @@
 import ./fates { Fates, follows }
 import ./grid { Grid, Place }
 import ./lift { lift_toward }
-import ./physics { Physics, SeaLevelWarmth, Warmth, rising_air_never_drops_less, warmth_at }
+import ./physics { Physics, Warmth, rising_air_never_drops_less, warmth_at }
+import ./season_map { SeasonMap, row_warmths }
 import ./share { Share }
 import ./sides { BySide, Side, neighbor, outflow_at }
-import ./world { FeltHeight, Latitude, Season, Winds, World }
+import ./world { FeltHeight, Season, World }
 
 // How a cell's water is shared out, and where the air goes by each side.
 pub data Route { fates: Fates, hops: BySide<Hop> }
@@ -22,14 +23,6 @@ pub fn warmths<Sea: Owned>(world: World<Sea>, season: Season, physics: Physics) 
   List.filled_by(world.surface.cells.size, cell => {
     warmth_at(world.surface.cells[cell].height(), sea_level[world.surface.place(cell).row])
   })
-}
-
-pub fn row_warmths(
-  latitudes: [Latitude],
-  season: Season,
-  physics: Physics,
-) -> List<SeaLevelWarmth> {
-  latitudes.map(latitude => physics.sea_level_warmth(latitude, season.sun_latitude))
 }
 
 // Returns the route of each cell. The season's winds have to be the prevailing ones.
@@ -53,15 +46,8 @@ pub fn plan<Sea: Owned>(
 
   claim every cell, route in result {
     every side: Side {
-      if hop(
-        world,
-        felt,
-        row_warmths(world.latitudes, season, physics),
-        season.winds,
-        physics,
-        world.surface.place(cell),
-        side,
-      ) returns planned {
+      if SeasonMap.of(world, felt, season, physics) returns map
+          and hop(map, physics, world.surface.place(cell), side) returns planned {
         route.hops.at(side) == planned
       }
     }
@@ -73,13 +59,13 @@ pub fn plan<Sea: Owned>(
     }
   }
 
-  sea_level = row_warmths(world.latitudes, season, physics)
+  map = SeasonMap.of(world, felt, season, physics)
   List.filled_by(world.surface.cells.size, cell => {
     place = world.surface.place(cell)
     outflow = outflow_at(world, season.winds, place)
     Route {
       fates: Fates.of(outflow, world.cell_km, season.days, physics.days_aloft),
-      hops: BySide<Hop>.of(side => hop(world, felt, sea_level, season.winds, physics, place, side)),
+      hops: BySide<Hop>.of(side => hop(map, physics, place, side)),
     }
   })
 }
@@ -101,24 +87,17 @@ spec fn leads_to<Sea: Owned>(step: Hop, world: World<Sea>, column: Int, row: Int
   }
 }
 
-pub fn hop<Sea: Owned>(
-  world: World<Sea>,
-  felt: Grid<FeltHeight>,
-  sea_level: [SeaLevelWarmth],
-  winds: Winds,
-  physics: Physics,
-  here: Place,
-  side: Side,
-) -> Hop {
+pub fn hop<Sea: Owned>(map: SeasonMap<Sea>, physics: Physics, here: Place, side: Side) -> Hop {
   // Air drops at least the share that it would over level ground.
-  claim if neighbor(world, here, side) is some(there) {
+  claim if neighbor(map.world, here, side) is some(there) {
     result is :to(_, dropped)
-      and dropped >= physics.share_dropped(sea_level[here.row], sea_level[there.row], lift: 0)
+      and dropped
+        >= physics.share_dropped(map.sea_level[here.row], map.sea_level[there.row], lift: 0)
   }
 
-  there = neighbor(world, here, side) else return :off_map
-  (before, after) = (sea_level[here.row], sea_level[there.row])
-  lift = lift_toward(world, felt, sea_level, winds, here, there, side)
+  there = neighbor(map.world, here, side) else return :off_map
+  (before, after) = (map.sea_level[here.row], map.sea_level[there.row])
+  lift = lift_toward(map, here, there, side)
   proof rising_air_never_drops_less(physics, before, after, 0, lift, 0)
-  :to(u32(felt.index(there)), physics.share_dropped(before, after, lift))
+  :to(u32(map.felt.index(there)), physics.share_dropped(before, after, lift))
 }
