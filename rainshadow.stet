@@ -3,12 +3,10 @@
 
 pub module
 
-part proofs/plains, proofs/steady_winds
+part proofs/hills/promise, proofs/steady_winds
 
 import ./src/biomes { is_missing, is_tidy, limits_months, suits, takes_in }
 import ./src/grid
-import ./src/hills { Raising, is_plain_with_hills }
-import ./src/hollows { hills_keep_from_low_water, is_near_a_hill }
 import ./src/physics { Warmth, per_degree }
 import ./src/rainfall { Rainfall, added }
 import ./src/relief { felt_heights, reach_on }

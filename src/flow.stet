@@ -1,18 +1,10 @@
 // Says exactly where a season's water goes, in terms that only claims use. transport.stet is proved
 // to do the same, so what's proved of a Flow is true of the real water.
 
-part climbs
-
 import ./fates { Fates }
-import ./grid { Grid, Place }
-import ./lift { Heading, blows_straight_out, lift_toward, ticks }
-import ./physics { Physics }
-import ./routes { Hop, Route, hop, plan }
+import ./routes { Hop, Route }
 import ./schedule { Schedule }
-import ./season_map { SeasonMap, row_warmths }
-import ./share { Share, Units, nearest_part }
-import ./sides { Side, neighbor, wind_between }
-import ./world { FeltHeight, Season, Wind, World }
+import ./share { Share, nearest_part }
 
 // The units at each cell that are still on the move, that have fallen, and that will stay aloft.
 pub spec data Flow { moving: [Int], rain: [Int], aloft: [Int] }

@@ -54,14 +54,14 @@ const sun_following = 0.5
 const frozen_celsius = -10.0
 const rated_celsius = 25.0
 
-internal fn Physics.sea_level_warmth(
-  self,
+pub fn sea_level_warmth(
+  physics: Physics,
   latitude: Latitude,
   sun_latitude: Latitude,
 ) -> SeaLevelWarmth {
   // Past a quarter turn from the warmest latitude there's no more sunlight to lose.
   sunlight = max((latitude - sun_following * sun_latitude).to_radians().cos(), 0.0)
-  celsius = @pole_celsius + (@equator_celsius - @pole_celsius) * sunlight
+  celsius = physics.pole_celsius + (physics.equator_celsius - physics.pole_celsius) * sunlight
   (celsius * F64(per_degree)).round().to_int() else panic("warmth is a finite number")
 }
 
@@ -70,17 +70,17 @@ pub fn warmth_at(height: Height, sea_level: SeaLevelWarmth) -> Warmth {
 }
 
 // Returns what one cell of water gives up.
-internal fn Physics.evaporation(self, warmth: Warmth, days: Days) -> Units {
+pub fn evaporation_at(physics: Physics, warmth: Warmth, days: Days) -> Units {
   above_frozen = max(F64(warmth) / F64(per_degree) - frozen_celsius, 0.0)
-  daily_mm = @evaporation_mm * above_frozen / (rated_celsius - frozen_celsius)
+  daily_mm = physics.evaporation_mm * above_frozen / (rated_celsius - frozen_celsius)
   (daily_mm * F64(days * units_per_mm)).round().to_int() else panic("evaporation is finite")
 }
 
 // Returns the share of its water that air drops as it goes between latitudes of these warmths.
 // Moving toward a pole chills it, and so does the ground's `lift`. A warmer latitude has already
 // been taken off that.
-internal fn Physics.share_dropped(
-  self,
+pub fn share_dropped(
+  physics: Physics,
   before: SeaLevelWarmth,
   after: SeaLevelWarmth,
   lift: Chill,
@@ -91,7 +91,7 @@ internal fn Physics.share_dropped(
   if chill == 0 { return 0 }
 
   // Every climb counts, even one of a few micrometers, whose share would round down to nothing.
-  Share(max(i128(whole) * chill / (chill + @halving_degrees * per_degree * per_meter), 1))
+  Share(max(i128(whole) * chill / (chill + physics.halving_degrees * per_degree * per_meter), 1))
 }
 
 // Air that's lifted further drops at least as large a share, and at least as many units. Level
@@ -106,8 +106,8 @@ pub proof fn rising_air_never_drops_less(
 ) {
   require low <= high
 
-  spec on_low = physics.share_dropped(before, after, low)
-  spec on_high = physics.share_dropped(before, after, high)
+  spec on_low = share_dropped(physics, before, after, low)
+  spec on_high = share_dropped(physics, before, after, high)
 
   claim on_high >= on_low
   claim part_of(water, on_high) >= part_of(water, on_low)

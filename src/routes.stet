@@ -4,7 +4,7 @@
 import ./fates { Fates, follows }
 import ./grid { Grid, Place }
 import ./lift { lift_toward }
-import ./physics { Physics, Warmth, rising_air_never_drops_less, warmth_at }
+import ./physics { Physics, Warmth, rising_air_never_drops_less, share_dropped, warmth_at }
 import ./season_map { SeasonMap, row_warmths }
 import ./share { Share }
 import ./sides { BySide, Side, neighbor, outflow_at }
@@ -44,11 +44,11 @@ pub fn plan<Sea: Owned>(
       and leads_to(route.hops.south, world, column, row + 1)
   }
 
-  claim every cell, route in result {
-    every side: Side {
-      if SeasonMap.of(world, felt, season, physics) returns map
-          and hop(map, physics, world.surface.place(cell), side) returns planned {
-        route.hops.at(side) == planned
+  claim if SeasonMap.of(world, felt, season, physics) returns map {
+    every cell, route in result {
+      every side: Side {
+        hop(map, physics, world.surface.place(cell), side) returns _
+          and route.hops.at(side) == hop(map, physics, world.surface.place(cell), side)
       }
     }
   }
@@ -92,12 +92,12 @@ pub fn hop<Sea: Owned>(map: SeasonMap<Sea>, physics: Physics, here: Place, side:
   claim if neighbor(map.world, here, side) is some(there) {
     result is :to(_, dropped)
       and dropped
-        >= physics.share_dropped(map.sea_level[here.row], map.sea_level[there.row], lift: 0)
+        >= share_dropped(physics, map.sea_level[here.row], map.sea_level[there.row], lift: 0)
   }
 
   there = neighbor(map.world, here, side) else return :off_map
   (before, after) = (map.sea_level[here.row], map.sea_level[there.row])
   lift = lift_toward(map, here, there, side)
   proof rising_air_never_drops_less(physics, before, after, 0, lift, 0)
-  :to(u32(map.felt.index(there)), physics.share_dropped(before, after, lift))
+  :to(u32(map.felt.index(there)), share_dropped(physics, before, after, lift))
 }

@@ -1,7 +1,7 @@
 // The map as the air meets it in one season, and what lies ahead of each cell.
 
 import ./grid { Grid, Place }
-import ./physics { Physics, SeaLevelWarmth, per_degree }
+import ./physics { Physics, SeaLevelWarmth, per_degree, sea_level_warmth }
 import ./sides { Side, neighbor }
 import ./world { FeltHeight, Latitude, Season, Winds, World, per_meter }
 
@@ -27,7 +27,7 @@ pub fn row_warmths(
   season: Season,
   physics: Physics,
 ) -> List<SeaLevelWarmth> {
-  latitudes.map(latitude => physics.sea_level_warmth(latitude, season.sun_latitude))
+  latitudes.map(latitude => sea_level_warmth(physics, latitude, season.sun_latitude))
 }
 
 // From one cell's felt height to the next's, in micrometers.

@@ -2,7 +2,7 @@
 
 import ./flow { Flow, plus }
 import ./grid { Grid }
-import ./physics { Physics }
+import ./physics { Physics, evaporation_at }
 import ./rainfall { Rainfall }
 import ./routes { Route }
 import ./schedule { Schedule }
@@ -33,7 +33,7 @@ pub fn Weather.of<Sea: Owned>(
   Weather {
     schedule: Schedule.of(world.surface, planned),
     routes: planned,
-    evaporation: warmths.map(warmth => physics.evaporation(warmth, season.days)),
+    evaporation: warmths.map(warmth => evaporation_at(physics, warmth, season.days)),
   }
 }
 

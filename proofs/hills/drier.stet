@@ -1,12 +1,12 @@
-// Compares the water on two maps whose routes differ only in that some hops drop more. If the steep
-// map starts with no more water anywhere, it never has more, however the units are rounded.
+// Step 3: in a season whose routes differ only in that some hops drop more, a hilly map that starts
+// with no more water anywhere never has more, however the units are rounded.
 
-import ./fates { Fates }
-import ./flow { Flow, Split }
-import ./routes { Hop, Route }
-import ./schedule { Schedule }
-import ./share { Share, nearest_part }
-import ./sides { Side }
+import /src/fates { Fates }
+import /src/flow { Flow, Split }
+import /src/routes { Hop, Route }
+import /src/schedule { Schedule }
+import /src/share { Share, nearest_part }
+import /src/sides { Side }
 
 // `is_spared` marks the cells onto which each hop drops the same share on both maps.
 pub spec data TwoMaps { steep: [Route], gentle: [Route], is_spared: [Bool] }

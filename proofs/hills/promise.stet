@@ -1,6 +1,21 @@
-// The promise about hills, in terms of the calls that a mapmaker makes.
+// The promise about hills, in terms of the calls that a mapmaker makes. The whole proof is in this
+// folder, and raising.stet defines its terms.
+//
+// 1. hollows.stet: the hills are felt only near themselves, and fill no hollow.
+// 2. steeper.stet: so they change only what some hops drop, and no hop drops less.
+// 3. drier.stet: so in one season, no more water reaches any cell.
+// 4. all_year.stet: so no sea sends more rain to land beyond their reach, in any season.
+// 5. same_seas.stet: both maps have the same seas, whose rain is added up here.
 
 part of rainshadow
+
+import /proofs/hills/all_year { seasons_keep_order }
+import /proofs/hills/hollows { distant_hills_fill_no_hollow }
+import /proofs/hills/raising {
+  Raising, hills_keep_from_low_water, is_near_a_hill, is_plain_with_hills,
+}
+import /proofs/hills/same_seas { a_sea_has_no_land, land_leaves_the_seas_alone }
+import /proofs/hills/steeper { hills_only_steepen_the_year }
 
 // A cell of a level plain that's near no hill gets no more rain for the hills that were raised, in
 // any season or in the whole year, so long as no cell is near both a hill and lower water.
@@ -29,21 +44,21 @@ pub proof fn hills_never_water_a_plain(
   if Climate.new(plain, seasons, physics) returns before
       and Climate.new(hilly, seasons, physics) returns after {
     raising = Raising { plain, hilly, level, felt_plain: before.felt, felt_hilly: after.felt }
-    hollows.distant_hills_fill_no_hollow(raising, reach, place)
+    distant_hills_fill_no_hollow(raising, reach, place)
 
     // Both maps have the same seas, and no sea sends more to this cell in any season.
     (cells, cell) = (plain.surface.cells, plain.surface.index(place))
     steep = weathers_of(hilly, after.felt, seasons, physics)
     gentle = weathers_of(plain, before.felt, seasons, physics)
-    hills.hills_only_steepen_the_year(raising, seasons, physics)
-    seas.land_leaves_the_seas_alone(before.seas, after.seas, cells, hilly.surface.cells)
+    hills_only_steepen_the_year(raising, seasons, physics)
+    land_leaves_the_seas_alone(before.seas, after.seas, cells, hilly.surface.cells)
     prove every number in 0..seasons.size {
       after.year.seasons[number].by_cell[cell] <= before.year.seasons[number].by_cell[cell]
     } by {
       (less, more) = (after.year.seasons[number], before.year.seasons[number])
       prove every sea, name in before.seas { less.sent(sea, cell) <= more.sent(sea, cell) } by {
-        seas.a_sea_has_no_land(name, cells)
-        hills.seasons_keep_order(
+        a_sea_has_no_land(name, cells)
+        seasons_keep_order(
           cells_of(name, cells),
           cells.size,
           steep,

@@ -1,88 +1,25 @@
-// Proves that hills on a level plain change only what its hops drop, and so leave no more of any
-// sea's water on the cells that are felt as they were. proofs/plains.stet adds the seas up.
+// Step 2: hills that fill no hollow change only what some hops drop. None drops less, and those
+// onto a cell that's felt as it was drop just the same.
 
-import ./drier { TwoMaps, carrying_keeps_order, drops_no_less, is_no_wetter, is_steeper }
-import ./flow { Flow }
-import ./grid { Grid, Place }
-import ./lift { Heading, lift_toward }
-import ./physics { Physics, rising_air_never_drops_less }
-import ./routes { hop, plan }
-import ./schedule { Schedule }
-import ./season_map { SeasonMap }
-import ./share { Units }
-import ./sides { Side, neighbor, wind_between }
-import ./smoothing { prevailing }
-import ./world { FeltHeight, Height, Season, Surface, World, per_meter }
-import ./year { Weather, flow_from, moistened, weathers_of }
-
-// The two worlds are the same but for some land that's higher in `hilly`. In `plain`, all the land
-// is at `level`, and no water is above that.
-pub spec fn is_plain_with_hills(plain: World<Int>, hilly: World<Int>, level: Height) -> Bool {
-  identical(hilly.latitudes, plain.latitudes)
-    and identical(hilly.cell_km, plain.cell_km)
-    and hilly.wraps == plain.wraps
-    and hilly.surface.columns == plain.surface.columns
-    and hilly.surface.rows == plain.surface.rows
-    and every cell, before in plain.surface.cells {
-      is_raised_plain(before, hilly.surface.cells[cell], level)
-    }
-}
-
-// Whether `before` can be a cell of a plain at this level, and `after` the same cell once hills are
-// raised. A plain's water is no higher than its land, and stays as it is.
-spec fn is_raised_plain(before: Surface<Int>, after: Surface<Int>, level: Height) -> Bool {
-  match before {
-    :land(height) => height == level and after is :land(raised) and raised >= level
-    :sea(_) | :lake(_, _) => before.height() <= level and after == before
-  }
-}
-
-// Whether `before` can be a felt height on a plain at this level, and `after` the same cell's once
-// hills are raised. Lower water makes a hollow in the plain, which the hills have to leave alone.
-pub spec fn is_felt_as_raised(before: Int, after: Int, level: Int) -> Bool {
-  if before == level { after >= level } else { before < level and after == before }
-}
-
-// A plain without its hills and with them, and the heights that the air feels on each.
-pub spec data Raising {
-  plain: World<Int>,
-  hilly: World<Int>,
-  level: Height,
-  felt_plain: Grid<FeltHeight>,
-  felt_hilly: Grid<FeltHeight>,
-}
-
-pub spec fn Raising.fills_no_hollow(self) -> Bool {
-  (columns, rows) = (@plain.surface.columns, @plain.surface.rows)
-  is_plain_with_hills(@plain, @hilly, @level)
-    and @plain.latitudes.size == rows
-    and @felt_plain.columns == columns
-    and @felt_plain.rows == rows
-    and @felt_hilly.columns == columns
-    and @felt_hilly.rows == rows
-    and every cell, before in @felt_plain.cells {
-      is_felt_as_raised(before, @felt_hilly.cells[cell], @level * per_meter)
-    }
-}
-
-// Marks the cells that are felt as they were.
-pub spec fn Raising.spared(self) -> [Bool] {
-  range_list(0, @plain.surface.cells.size)
-    .map(cell => @felt_hilly.cells.get(cell) == @felt_plain.cells.get(cell))
-}
-
-// Marks the cells whose own height is as it was, and so their warmth.
-pub spec fn Raising.unraised(self) -> [Bool] {
-  range_list(0, @plain.surface.cells.size)
-    .map(cell => @hilly.surface.cells.get(cell) == @plain.surface.cells.get(cell))
-}
+import /src/grid { Grid, Place }
+import /src/lift { Heading, lift_toward }
+import /src/physics { Physics, rising_air_never_drops_less }
+import /src/routes { hop, plan }
+import /src/schedule { Schedule }
+import /src/season_map { SeasonMap }
+import /src/sides { Side, neighbor, wind_between }
+import /src/smoothing { prevailing }
+import /src/world { Season, Surface, per_meter }
+import /src/year { Weather, weathers_of }
+import ./drier { TwoMaps, drops_no_less, is_steeper }
+import ./raising { Raising, is_felt_as_raised }
 
 // These are the two maps as the air meets them in some one season.
-spec fn Raising.is_met_as(self, plain: SeasonMap<Int>, hilly: SeasonMap<Int>) -> Bool {
-  identical(plain.world, @plain)
-    and identical(hilly.world, @hilly)
-    and plain.felt == @felt_plain
-    and hilly.felt == @felt_hilly
+spec fn is_met_as(raising: Raising, plain: SeasonMap<Int>, hilly: SeasonMap<Int>) -> Bool {
+  identical(plain.world, raising.plain)
+    and identical(hilly.world, raising.hilly)
+    and plain.felt == raising.felt_plain
+    and hilly.felt == raising.felt_hilly
     and identical(hilly.winds, plain.winds)
     and hilly.sea_level == plain.sea_level
 }
@@ -120,7 +57,7 @@ proof fn hills_only_steepen_a_hop(
   here: Place,
   side: Side,
 ) {
-  require raising.fills_no_hollow(), raising.is_met_as(plain, hilly)
+  require raising.fills_no_hollow(), is_met_as(raising, plain, hilly)
   require plain.felt.has(here), plain.sea_level.size == plain.felt.rows
 
   claim if hop(plain, physics, here, side) returns gentle
@@ -146,7 +83,7 @@ proof fn hills_only_lift_air(
   there: Place,
   side: Side,
 ) {
-  require raising.fills_no_hollow(), raising.is_met_as(plain, hilly)
+  require raising.fills_no_hollow(), is_met_as(raising, plain, hilly)
   require plain.felt.has(here), neighbor(plain.world, here, side) == there
 
   claim if lift_toward(plain, here, there, side) returns low
@@ -181,7 +118,7 @@ proof fn hills_only_raise_a_rim(
   here: Place,
   side: Side,
 ) {
-  require raising.fills_no_hollow(), raising.is_met_as(plain, hilly), plain.felt.has(here)
+  require raising.fills_no_hollow(), is_met_as(raising, plain, hilly), plain.felt.has(here)
 
   spec depth = raising.level * per_meter - plain.felt.at(here)
 
@@ -291,55 +228,5 @@ pub proof fn hills_only_steepen_the_year(raising: Raising, seasons: [Season], ph
     } by {
       hills_only_steepen_a_season(raising, season, physics)
     }
-  }
-}
-
-// Each sea's water is followed through the first `count` seasons.
-pub proof fn seasons_keep_order(
-  sea: [Int],
-  cell_count: Size,
-  steep: [Weather],
-  gentle: [Weather],
-  count: Int,
-  is_spared: [Bool],
-  is_unraised: [Bool],
-) {
-  require differ_only_in_drops(steep, gentle, is_spared, is_unraised), is_spared.size == cell_count
-  require every cell in sea { is_unraised.get(cell) == true }
-  claim is_no_wetter(
-    flow_from(sea, cell_count, steep, count),
-    flow_from(sea, cell_count, gentle, count),
-    is_spared,
-  )
-
-  if 0 < count <= gentle.size {
-    seasons_keep_order(sea, cell_count, steep, gentle, count - 1, is_spared, is_unraised)
-    (less, more) = (
-      flow_from(sea, cell_count, steep, count - 1).aloft,
-      flow_from(sea, cell_count, gentle, count - 1).aloft,
-    )
-    (hilly, plain) = (steep[count - 1], gentle[count - 1])
-    moistening_keeps_order(less, more, sea, hilly.evaporation, plain.evaporation)
-    carrying_keeps_order(
-      Flow.of(moistened(less, sea, hilly.evaporation)),
-      Flow.of(moistened(more, sea, plain.evaporation)),
-      plain.schedule,
-      plain.schedule.group_ends.size,
-      TwoMaps { steep: hilly.routes, gentle: plain.routes, is_spared },
-    )
-  }
-}
-
-spec fn is_no_more(less: [Int], more: [Int]) -> Bool {
-  less.size == more.size and every cell in 0..less.size { 0 <= less[cell] <= more[cell] }
-}
-
-proof fn moistening_keeps_order(less: [Int], more: [Int], sea: [Int], a: [Units], b: [Units]) {
-  require is_no_more(less, more), every cell in sea { a.get(cell) == b.get(cell) }
-  claim moistened(less, sea, a).size == less.size
-    and is_no_more(moistened(less, sea, a), moistened(more, sea, b))
-
-  if sea.size > 0 {
-    moistening_keeps_order(less, more, sea[..sea.size - 1], a, b)
   }
 }

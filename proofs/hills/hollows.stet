@@ -1,45 +1,12 @@
-// Proves that hills which keep away from lower water are felt only near themselves, and fill none
-// of the hollow that the water makes in the felt plain. That's what hills.stet starts from.
+// Step 1: hills that keep away from lower water are felt only near themselves, and fill none of the
+// hollow that the water makes in the felt plain.
 
-import ./grid { Place }
-import ./hills { Raising, is_felt_as_raised, is_plain_with_hills }
-import ./means { Reach, grid_mean, mean_is_between, mean_is_local }
-import ./relief { are_means_of, own_heights }
-import ./world { Height, World, per_meter }
-
-pub spec fn is_near_a_hill(
-  place: Place,
-  plain: World<Int>,
-  hilly: World<Int>,
-  reach: Reach,
-) -> Bool {
-  any other: Place {
-    plain.surface.has(other)
-      and hilly.surface.has(other)
-      and reach.is_near(place, other, plain.surface.columns)
-      and hilly.surface.at(other) != plain.surface.at(other)
-  }
-}
-
-spec fn is_near_low_water(place: Place, plain: World<Int>, level: Height, reach: Reach) -> Bool {
-  any other: Place {
-    plain.surface.has(other)
-      and reach.is_near(place, other, plain.surface.columns)
-      and plain.surface.at(other).height() < level
-  }
-}
-
-pub spec fn hills_keep_from_low_water(
-  plain: World<Int>,
-  hilly: World<Int>,
-  level: Height,
-  reach: Reach,
-) -> Bool {
-  every place: Place {
-    if plain.surface.has(place) and is_near_a_hill(place, plain, hilly, reach) {
-      not is_near_low_water(place, plain, level, reach)
-    }
-  }
+import /src/grid { Place }
+import /src/means { Reach, grid_mean, mean_is_between, mean_is_local }
+import /src/relief { are_means_of, own_heights }
+import /src/world { Height, World, per_meter }
+import ./raising {
+  Raising, hills_keep_from_low_water, is_felt_as_raised, is_near_a_hill, is_plain_with_hills,
 }
 
 pub proof fn distant_hills_fill_no_hollow(raising: Raising, reach: Reach, place: Place) {

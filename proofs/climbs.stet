@@ -1,6 +1,14 @@
 // Proves the rules about rising air and even slopes, on the routes that a season really has.
 
-part of flow
+import /src/flow { Flow }
+import /src/grid { Grid, Place }
+import /src/lift { Heading, blows_straight_out, lift_toward, ticks }
+import /src/physics { Physics, sea_level_warmth, share_dropped }
+import /src/routes { hop, plan }
+import /src/season_map { SeasonMap, row_warmths }
+import /src/share { Units, nearest_part }
+import /src/sides { Side, neighbor, wind_between }
+import /src/world { FeltHeight, Season, Wind, World }
 
 // Whatever water leaves a cell for one that's felt as higher, the rain on that cell grows by at
 // least what the same air would drop if the two were level. The rest travels on from there. If the
@@ -26,10 +34,11 @@ pub proof fn rising_air_rains_on_the_slope(
     step = routes[cell].hops.at(side)
     level = felt.cells[cell]
     if step is :to(next, on_slope) and felt.cells[next] >= level {
-      here = physics.sea_level_warmth(world.latitudes[surface.place(cell).row], season.sun_latitude)
+      here =
+        sea_level_warmth(physics, world.latitudes[surface.place(cell).row], season.sun_latitude)
       there =
-        physics.sea_level_warmth(world.latitudes[surface.place(next).row], season.sun_latitude)
-      if_level = physics.share_dropped(here, there, lift: 0)
+        sea_level_warmth(physics, world.latitudes[surface.place(next).row], season.sun_latitude)
+      if_level = share_dropped(physics, here, there, lift: 0)
       wind = wind_between(season.winds, surface.place(cell), surface.place(next))
       after = flow.crossed(units, step)
       dropped = after.rain[next] - flow.rain[next]
@@ -49,7 +58,7 @@ pub proof fn rising_air_rains_on_the_slope(
 
     prove surface.place(surface.index(there)) == there
     if routes[cell].hops.at(side) is :to(_, on_slope) {
-      if_level = physics.share_dropped(map.sea_level[here.row], map.sea_level[there.row], lift: 0)
+      if_level = share_dropped(physics, map.sea_level[here.row], map.sea_level[there.row], lift: 0)
       prove on_slope >= if_level
       share.rounding_keeps_order(units, units, on_slope, if_level)
     }
@@ -100,44 +109,44 @@ pub proof fn an_even_slope_only_wrings_out_cooling_air(
       and neighbor(world, here, side) is some(there)
       and slope.spares(wind_between(season.winds, here, there), here.row, sea_level) {
     routes[felt.index(here)].hops.at(side) is :to(_, dropped)
-      and dropped == physics.share_dropped(sea_level[here.row], sea_level[there.row], lift: 0)
+      and dropped == share_dropped(physics, sea_level[here.row], sea_level[there.row], lift: 0)
   }
 
-  if SeasonMap.of(world, felt, season, physics) returns map
+  if plan(world, felt, season, physics) returns routes
+      and row_warmths(world.latitudes, season, physics) returns sea_level
       and neighbor(world, here, side) is some(there)
       and wind_between(season.winds, here, there) returns wind
-      and slope.spares(wind, here.row, map.sea_level) {
-    prove identical(wind_between(map.winds, here, there), wind)
-    spared_air_is_not_lifted(map, physics, slope, here, there, side)
-    prove if plan(world, felt, season, physics) returns routes {
-      routes[felt.index(here)].hops.at(side) == hop(map, physics, here, side)
+      and slope.spares(wind, here.row, sea_level) {
+    map = SeasonMap { world, felt, winds: season.winds, sea_level }
+    if Heading.of(map, here, wind) returns heading {
+      spared_air_does_not_cool(slope, wind, here.row, sea_level, heading)
     }
+
+    each_hop_is_as_planned(world, felt, season, physics, here, side)
+    prove if lift_toward(map, here, there, side) returns lift { lift == 0 }
+    prove routes[felt.index(here)].hops.at(side) == hop(map, physics, here, side)
   }
 }
 
-proof fn spared_air_is_not_lifted(
-  map: SeasonMap<Int>,
+proof fn each_hop_is_as_planned(
+  world: World<Int>,
+  felt: Grid<FeltHeight>,
+  season: Season,
   physics: Physics,
-  slope: Slope,
   here: Place,
-  there: Place,
   side: Side,
 ) {
-  require map.world.surface.has(here), map.sea_level.size == map.felt.rows
-  require map.felt.columns == map.world.surface.columns, map.felt.rows == map.world.surface.rows
-  require slope.surrounds(here, map.world, map.felt), neighbor(map.world, here, side) == there
-  require slope.spares(wind_between(map.winds, here, there), here.row, map.sea_level)
+  require world.surface.has(here)
+  require felt.columns == world.surface.columns, felt.rows == world.surface.rows
 
-  claim if hop(map, physics, here, side) returns planned {
-    planned is :to(_, dropped)
-      and dropped
-        == physics.share_dropped(map.sea_level[here.row], map.sea_level[there.row], lift: 0)
+  claim if plan(world, felt, season, physics) returns routes
+      and SeasonMap.of(world, felt, season, physics) returns map {
+    hop(map, physics, here, side) returns _
+      and routes[felt.index(here)].hops.at(side) == hop(map, physics, here, side)
   }
 
-  wind = wind_between(map.winds, here, there)
-  if Heading.of(map, here, wind) returns heading {
-    spared_air_does_not_cool(slope, wind, here.row, map.sea_level, heading)
-  }
+  prove felt.index(here) == world.surface.index(here)
+  prove world.surface.place(felt.index(here)) == here
 }
 
 proof fn spared_air_does_not_cool(
