@@ -52,12 +52,6 @@ pub fn Rainfall.origins(self, cell: Size) -> List<Units> {
   @by_sea.map(sea => sea.at(cell))
 }
 
-pub proof fn less_from_each_sea_is_less_rain(less: Rainfall, more: Rainfall, cell: Size) {
-  require cell < less.by_cell.size, cell < more.by_cell.size, less.sea_count() == more.sea_count()
-  require every sea in 0..less.sea_count() { less.sent(sea, cell) <= more.sent(sea, cell) }
-  claim less.by_cell[cell] <= more.by_cell[cell]
-}
-
 // Adds two lists, item by item.
 pub fn added(a: [Units], b: [Units]) -> List<Units> {
   require a.size == b.size

@@ -4,41 +4,42 @@
 import /src/flow { Flow }
 import /src/share { Units }
 import /src/year { Weather, flow_from, moistened }
-import ./drier { TwoMaps, carrying_keeps_order, is_no_wetter }
-import ./steeper { differ_only_in_drops }
+import ./drier { TwoMaps, adds_no_water, carrying_keeps_order }
+import ./steeper { steepens_year }
 
-// Each sea's water is followed through the first `count` seasons.
+// One sea's water is followed through the first `count` seasons.
 pub proof fn seasons_keep_order(
   sea: [Int],
   cell_count: Size,
-  steep: [Weather],
-  gentle: [Weather],
+  plain: [Weather],
+  hilly: [Weather],
   count: Int,
   is_spared: [Bool],
   is_unraised: [Bool],
 ) {
-  require differ_only_in_drops(steep, gentle, is_spared, is_unraised), is_spared.size == cell_count
+  require steepens_year(plain, hilly, is_spared, is_unraised), is_spared.size == cell_count
   require every cell in sea { is_unraised.get(cell) == true }
-  claim is_no_wetter(
-    flow_from(sea, cell_count, steep, count),
-    flow_from(sea, cell_count, gentle, count),
+  claim adds_no_water(
+    flow_from(sea, cell_count, plain, count),
+    flow_from(sea, cell_count, hilly, count),
     is_spared,
   )
 
-  if 0 < count <= gentle.size {
-    seasons_keep_order(sea, cell_count, steep, gentle, count - 1, is_spared, is_unraised)
-    (less, more) = (
-      flow_from(sea, cell_count, steep, count - 1).aloft,
-      flow_from(sea, cell_count, gentle, count - 1).aloft,
+  if 0 < count <= plain.size {
+    season = count - 1
+    seasons_keep_order(sea, cell_count, plain, hilly, season, is_spared, is_unraised)
+    plain_air = flow_from(sea, cell_count, plain, season).aloft
+    hilly_air = flow_from(sea, cell_count, hilly, season).aloft
+    (plain_weather, hilly_weather) = (plain[season], hilly[season])
+    moistening_keeps_order(
+      hilly_air, plain_air, sea, hilly_weather.evaporation, plain_weather.evaporation,
     )
-    (hilly, plain) = (steep[count - 1], gentle[count - 1])
-    moistening_keeps_order(less, more, sea, hilly.evaporation, plain.evaporation)
     carrying_keeps_order(
-      Flow.of(moistened(less, sea, hilly.evaporation)),
-      Flow.of(moistened(more, sea, plain.evaporation)),
-      plain.schedule,
-      plain.schedule.group_ends.size,
-      TwoMaps { steep: hilly.routes, gentle: plain.routes, is_spared },
+      Flow.of(moistened(plain_air, sea, plain_weather.evaporation)),
+      Flow.of(moistened(hilly_air, sea, hilly_weather.evaporation)),
+      plain_weather.schedule,
+      plain_weather.schedule.group_ends.size,
+      TwoMaps { plain: plain_weather.routes, hilly: hilly_weather.routes, is_spared },
     )
   }
 }

@@ -8,148 +8,156 @@ import /src/schedule { Schedule }
 import /src/share { Share, nearest_part }
 import /src/sides { Side }
 
-// `is_spared` marks the cells onto which each hop drops the same share on both maps.
-pub spec data TwoMaps { steep: [Route], gentle: [Route], is_spared: [Bool] }
+// A season's routes on each map. `is_spared` marks the cells onto which each hop drops the same
+// share on both.
+pub spec data TwoMaps { plain: [Route], hilly: [Route], is_spared: [Bool] }
 
 pub spec fn TwoMaps.differ_only_in_drops(self) -> Bool {
-  @steep.size == @is_spared.size
-    and @gentle.size == @is_spared.size
-    and every cell in 0..@is_spared.size { is_steeper(@steep[cell], @gentle[cell], @is_spared) }
+  @plain.size == @is_spared.size
+    and @hilly.size == @is_spared.size
+    and every cell in 0..@is_spared.size { steepens_route(@plain[cell], @hilly[cell], @is_spared) }
 }
 
-pub spec fn is_steeper(steep: Route, gentle: Route, is_spared: [Bool]) -> Bool {
-  steep.fates == gentle.fates and every side: Side {
-    drops_no_less(steep.hops.at(side), gentle.hops.at(side), is_spared)
+pub spec fn steepens_route(plain: Route, hilly: Route, is_spared: [Bool]) -> Bool {
+  hilly.fates == plain.fates and every side: Side {
+    steepens_hop(plain.hops.at(side), hilly.hops.at(side), is_spared)
   }
 }
 
-pub spec fn drops_no_less(steep: Hop, gentle: Hop, is_spared: [Bool]) -> Bool {
-  :to(cell, usual) = gentle else return steep is :off_map
-  steep is :to(same_cell, dropped)
+pub spec fn steepens_hop(plain: Hop, hilly: Hop, is_spared: [Bool]) -> Bool {
+  :to(cell, usual) = plain else return hilly is :off_map
+  hilly is :to(same_cell, dropped)
     and same_cell == cell
     and cell < is_spared.size
     and if is_spared[cell] { dropped == usual } else { dropped >= usual }
 }
 
-// No cell has more water on the move or aloft, and no spared cell has had more rain.
-pub spec fn is_no_wetter(dry: Flow, wet: Flow, is_spared: [Bool]) -> Bool {
-  dry.has_size(is_spared.size)
-    and wet.has_size(is_spared.size)
+// No cell of the hilly map has more water on the move or aloft, and no spared one has had more
+// rain.
+pub spec fn adds_no_water(plain: Flow, hilly: Flow, is_spared: [Bool]) -> Bool {
+  plain.has_size(is_spared.size)
+    and hilly.has_size(is_spared.size)
     and every cell in 0..is_spared.size {
-      0 <= dry.moving[cell] <= wet.moving[cell]
-        and 0 <= dry.aloft[cell] <= wet.aloft[cell]
-        and if is_spared[cell] { dry.rain[cell] <= wet.rain[cell] }
+      0 <= hilly.moving[cell] <= plain.moving[cell]
+        and 0 <= hilly.aloft[cell] <= plain.aloft[cell]
+        and if is_spared[cell] { hilly.rain[cell] <= plain.rain[cell] }
     }
 }
 
 pub proof fn carrying_keeps_order(
-  dry: Flow,
-  wet: Flow,
+  plain: Flow,
+  hilly: Flow,
   order: Schedule,
   count: Int,
   maps: TwoMaps,
 ) {
-  require is_no_wetter(dry, wet, maps.is_spared), maps.differ_only_in_drops()
-  claim is_no_wetter(
-    dry.carried(order, count, maps.steep),
-    wet.carried(order, count, maps.gentle),
+  require adds_no_water(plain, hilly, maps.is_spared), maps.differ_only_in_drops()
+  claim adds_no_water(
+    plain.carried(order, count, maps.plain),
+    hilly.carried(order, count, maps.hilly),
     maps.is_spared,
   )
 
   if count > 0 {
-    dry_before = dry.carried(order, count - 1, maps.steep)
-    wet_before = wet.carried(order, count - 1, maps.gentle)
-    carrying_keeps_order(dry, wet, order, count - 1, maps)
-    draining_keeps_order(dry_before, wet_before, order.group(count - 1), maps)
+    plain_before = plain.carried(order, count - 1, maps.plain)
+    hilly_before = hilly.carried(order, count - 1, maps.hilly)
+    carrying_keeps_order(plain, hilly, order, count - 1, maps)
+    draining_keeps_order(plain_before, hilly_before, order.group(count - 1), maps)
   }
 }
 
-// A loop may run dry sooner on the steep map, but further sweeps would change nothing there.
-proof fn draining_keeps_order(dry: Flow, wet: Flow, cells: [u32], maps: TwoMaps) {
-  require is_no_wetter(dry, wet, maps.is_spared), maps.differ_only_in_drops()
-  claim is_no_wetter(
-    dry.drained(cells, maps.steep),
-    wet.drained(cells, maps.gentle),
+// A loop may run dry sooner on the hilly map, but further sweeps would change nothing there.
+proof fn draining_keeps_order(plain: Flow, hilly: Flow, cells: [u32], maps: TwoMaps) {
+  require adds_no_water(plain, hilly, maps.is_spared), maps.differ_only_in_drops()
+  claim adds_no_water(
+    plain.drained(cells, maps.plain),
+    hilly.drained(cells, maps.hilly),
     maps.is_spared,
   )
-  decreases dry.moving.sum() + wet.moving.sum()
+  decreases plain.moving.sum() + hilly.moving.sum()
 
-  (next_dry, next_wet) = (dry.swept(cells, maps.steep), wet.swept(cells, maps.gentle))
-  sweep_keeps_order(dry, wet, cells, maps)
-  sweep_takes_water_or_does_nothing(dry, cells, maps.steep)
-  sweep_takes_water_or_does_nothing(wet, cells, maps.gentle)
-  if next_dry != dry or next_wet != wet { draining_keeps_order(next_dry, next_wet, cells, maps) }
+  (plain_next, hilly_next) = (plain.swept(cells, maps.plain), hilly.swept(cells, maps.hilly))
+  sweep_keeps_order(plain, hilly, cells, maps)
+  sweep_takes_water_or_does_nothing(plain, cells, maps.plain)
+  sweep_takes_water_or_does_nothing(hilly, cells, maps.hilly)
+  if plain_next != plain or hilly_next != hilly {
+    draining_keeps_order(plain_next, hilly_next, cells, maps)
+  }
 }
 
-proof fn sweep_keeps_order(dry: Flow, wet: Flow, cells: [u32], maps: TwoMaps) {
-  require is_no_wetter(dry, wet, maps.is_spared), maps.differ_only_in_drops()
-  claim is_no_wetter(dry.swept(cells, maps.steep), wet.swept(cells, maps.gentle), maps.is_spared)
+proof fn sweep_keeps_order(plain: Flow, hilly: Flow, cells: [u32], maps: TwoMaps) {
+  require adds_no_water(plain, hilly, maps.is_spared), maps.differ_only_in_drops()
+  claim adds_no_water(
+    plain.swept(cells, maps.plain),
+    hilly.swept(cells, maps.hilly),
+    maps.is_spared,
+  )
 
   if cells.last() is some(last) {
     earlier = cells[..cells.size - 1]
-    sweep_keeps_order(dry, wet, earlier, maps)
-    visit_keeps_order(dry.swept(earlier, maps.steep), wet.swept(earlier, maps.gentle), last, maps)
+    sweep_keeps_order(plain, hilly, earlier, maps)
+    visit_keeps_order(
+      plain.swept(earlier, maps.plain),
+      hilly.swept(earlier, maps.hilly),
+      last,
+      maps,
+    )
   }
 }
 
-proof fn visit_keeps_order(dry: Flow, wet: Flow, cell: Int, maps: TwoMaps) {
-  require is_no_wetter(dry, wet, maps.is_spared), maps.differ_only_in_drops()
-  claim is_no_wetter(dry.visited(cell, maps.steep), wet.visited(cell, maps.gentle), maps.is_spared)
+proof fn visit_keeps_order(plain: Flow, hilly: Flow, cell: Int, maps: TwoMaps) {
+  require adds_no_water(plain, hilly, maps.is_spared), maps.differ_only_in_drops()
+  claim adds_no_water(
+    plain.visited(cell, maps.plain),
+    hilly.visited(cell, maps.hilly),
+    maps.is_spared,
+  )
 
   if 0 <= cell < maps.is_spared.size {
-    (steep, gentle) = (maps.steep[cell], maps.gentle[cell])
-    fates = gentle.fates
-    (less, more) = (Split.of(dry.moving[cell], fates), Split.of(wet.moving[cell], fates))
-    splitting_keeps_order(dry.moving[cell], wet.moving[cell], fates)
-    (dry_left, wet_left) = (dry.emptied(cell, less), wet.emptied(cell, more))
+    (fates, plain_hops, hilly_hops) =
+      (maps.plain[cell].fates, maps.plain[cell].hops, maps.hilly[cell].hops)
+    (more, less) = (Split.of(plain.moving[cell], fates), Split.of(hilly.moving[cell], fates))
+    splitting_keeps_order(hilly.moving[cell], plain.moving[cell], fates)
+    (plain_left, hilly_left) = (plain.emptied(cell, more), hilly.emptied(cell, less))
     dividing_keeps_order(
-      dry_left, wet_left, less.east_west, more.east_west, fates.east, :east, steep, gentle,
-      maps.is_spared,
+      plain_left, hilly_left, more.east_west, less.east_west, fates.east, cell, :east, maps,
     )
+
+    plain_rest = plain_left.divided(more.east_west, fates.east, plain_hops.east, plain_hops.west)
+    hilly_rest = hilly_left.divided(less.east_west, fates.east, hilly_hops.east, hilly_hops.west)
     dividing_keeps_order(
-      dry_left.divided(less.east_west, fates.east, steep.hops.east, steep.hops.west),
-      wet_left.divided(more.east_west, fates.east, gentle.hops.east, gentle.hops.west),
-      less.north_south,
-      more.north_south,
-      fates.north,
-      :north,
-      steep,
-      gentle,
-      maps.is_spared,
+      plain_rest, hilly_rest, more.north_south, less.north_south, fates.north, cell, :north, maps,
     )
   }
 }
 
+// The units leave a cell by this side and the opposite one.
 proof fn dividing_keeps_order(
-  dry: Flow,
-  wet: Flow,
-  less: Int,
-  more: Int,
+  plain: Flow,
+  hilly: Flow,
+  plain_units: Int,
+  hilly_units: Int,
   share: Share,
+  cell: Int,
   side: Side,
-  steep: Route,
-  gentle: Route,
-  is_spared: [Bool],
+  maps: TwoMaps,
 ) {
-  require is_no_wetter(dry, wet, is_spared), is_steeper(steep, gentle, is_spared)
-  require 0 <= less <= more
+  require adds_no_water(plain, hilly, maps.is_spared), maps.differ_only_in_drops()
+  require 0 <= cell < maps.is_spared.size, 0 <= hilly_units <= plain_units
 
+  spec (plain_hops, hilly_hops) = (maps.plain[cell].hops, maps.hilly[cell].hops)
   spec opposite = side.opposite()
 
-  claim is_no_wetter(
-    dry.divided(less, share, steep.hops.at(side), steep.hops.at(opposite)),
-    wet.divided(more, share, gentle.hops.at(side), gentle.hops.at(opposite)),
-    is_spared,
+  claim adds_no_water(
+    plain.divided(plain_units, share, plain_hops.at(side), plain_hops.at(opposite)),
+    hilly.divided(hilly_units, share, hilly_hops.at(side), hilly_hops.at(opposite)),
+    maps.is_spared,
   )
 
-  (less_part, more_part) = (nearest_part(less, share), nearest_part(more, share))
-  drops_keep_order(less_part, more_part, steep.hops.at(side), gentle.hops.at(side))
-  drops_keep_order(
-    less - less_part,
-    more - more_part,
-    steep.hops.at(opposite),
-    gentle.hops.at(opposite),
-  )
+  (plain_part, hilly_part) = (nearest_part(plain_units, share), nearest_part(hilly_units, share))
+  (plain_rest, hilly_rest) = (plain_units - plain_part, hilly_units - hilly_part)
+  drops_keep_order(plain_hops.at(side), hilly_hops.at(side), plain_part, hilly_part)
+  drops_keep_order(plain_hops.at(opposite), hilly_hops.at(opposite), plain_rest, hilly_rest)
 }
 
 proof fn splitting_keeps_order(less: Int, more: Int, fates: Fates) {
@@ -173,9 +181,9 @@ proof fn splitting_keeps_order(less: Int, more: Int, fates: Fates) {
   )
 }
 
-proof fn drops_keep_order(less: Int, more: Int, steep: Hop, gentle: Hop) {
+proof fn drops_keep_order(plain: Hop, hilly: Hop, more: Int, less: Int) {
   require 0 <= less <= more
-  claim if steep is :to(_, large) and gentle is :to(_, small) and large >= small {
+  claim if plain is :to(_, small) and hilly is :to(_, large) and large >= small {
     nearest_part(less, small) <= nearest_part(more, large)
       and 0 <= less - nearest_part(less, large) <= more - nearest_part(more, small)
   }

@@ -14,16 +14,16 @@ pub proof fn distant_hills_fill_no_hollow(raising: Raising, reach: Reach, place:
 
   require is_plain_with_hills(plain, hilly, level), plain.latitudes.size == plain.surface.rows
   require hills_keep_from_low_water(plain, hilly, level, reach)
-  require are_means_of(raising.felt_plain, own_heights(plain.surface), reach)
-  require are_means_of(raising.felt_hilly, own_heights(hilly.surface), reach)
+  require are_means_of(raising.plain_felt, own_heights(plain.surface), reach)
+  require are_means_of(raising.hilly_felt, own_heights(hilly.surface), reach)
   require plain.surface.has(place), not is_near_a_hill(place, plain, hilly, reach)
 
   claim raising.fills_no_hollow()
-  claim raising.felt_hilly.at(place) == raising.felt_plain.at(place)
+  claim raising.hilly_felt.at(place) == raising.plain_felt.at(place)
 
   one_cell_feels_the_hills(plain, hilly, level, reach, place)
-  prove every cell, before in raising.felt_plain.cells {
-    is_felt_as_raised(before, raising.felt_hilly.cells[cell], level * per_meter)
+  prove every cell, felt in raising.plain_felt.cells {
+    is_felt_as_raised(felt, raising.hilly_felt.cells[cell], level * per_meter)
   } by {
     here = plain.surface.place(cell)
     one_cell_feels_the_hills(plain, hilly, level, reach, here)
@@ -40,18 +40,19 @@ proof fn one_cell_feels_the_hills(
   require is_plain_with_hills(plain, hilly, level), plain.surface.has(place)
   require hills_keep_from_low_water(plain, hilly, level, reach)
 
-  spec (flat, raised) = (own_heights(plain.surface), own_heights(hilly.surface))
-  spec (before, after) = (grid_mean(flat, place, reach), grid_mean(raised, place, reach))
+  spec (plain_own, hilly_own) = (own_heights(plain.surface), own_heights(hilly.surface))
+  spec (plain_felt, hilly_felt) =
+    (grid_mean(plain_own, place, reach), grid_mean(hilly_own, place, reach))
 
-  claim is_felt_as_raised(before, after, level * per_meter)
-  claim is_near_a_hill(place, plain, hilly, reach) or after == before
+  claim is_felt_as_raised(plain_felt, hilly_felt, level * per_meter)
+  claim is_near_a_hill(place, plain, hilly, reach) or hilly_felt == plain_felt
 
   (felt_level, highest) = (level * per_meter, 100_000 * per_meter)
   if is_near_a_hill(place, plain, hilly, reach) {
-    mean_is_between(flat, place, reach, felt_level, felt_level)
-    mean_is_between(raised, place, reach, felt_level, highest)
+    mean_is_between(plain_own, place, reach, felt_level, felt_level)
+    mean_is_between(hilly_own, place, reach, felt_level, highest)
   } else {
-    mean_is_between(flat, place, reach, -highest, felt_level)
-    mean_is_local(flat, raised, place, reach)
+    mean_is_between(plain_own, place, reach, -highest, felt_level)
+    mean_is_local(plain_own, hilly_own, place, reach)
   }
 }

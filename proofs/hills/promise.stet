@@ -3,7 +3,7 @@
 //
 // 1. hollows.stet: the hills are felt only near themselves, and fill no hollow.
 // 2. steeper.stet: so they change only what some hops drop, and no hop drops less.
-// 3. drier.stet: so in one season, no more water reaches any cell.
+// 3. drier.stet: so in one season, no cell ever has more water above it.
 // 4. all_year.stet: so no sea sends more rain to land beyond their reach, in any season.
 // 5. same_seas.stet: both maps have the same seas, whose rain is added up here.
 
@@ -14,7 +14,9 @@ import /proofs/hills/hollows { distant_hills_fill_no_hollow }
 import /proofs/hills/raising {
   Raising, hills_keep_from_low_water, is_near_a_hill, is_plain_with_hills,
 }
-import /proofs/hills/same_seas { a_sea_has_no_land, land_leaves_the_seas_alone }
+import /proofs/hills/same_seas {
+  a_sea_has_no_land, land_leaves_the_seas_alone, less_from_each_sea_is_less_rain,
+}
 import /proofs/hills/steeper { hills_only_steepen_the_year }
 
 // A cell of a level plain that's near no hill gets no more rain for the hills that were raised, in
@@ -34,45 +36,45 @@ pub proof fn hills_never_water_a_plain(
   require hills_keep_from_low_water(plain, hilly, level, reach)
   require plain.surface.has(place), not is_near_a_hill(place, plain, hilly, reach)
 
-  claim if Climate.new(plain, seasons, physics) returns before
-      and Climate.new(hilly, seasons, physics) returns after {
-    if before.rain(place, season) returns usual and after.rain(place, season) returns now {
-      now <= usual
+  claim if Climate.new(plain, seasons, physics) returns on_plain
+      and Climate.new(hilly, seasons, physics) returns on_hilly {
+    if on_plain.rain(place, season) returns plain_rain
+        and on_hilly.rain(place, season) returns hilly_rain {
+      hilly_rain <= plain_rain
     }
   }
 
-  if Climate.new(plain, seasons, physics) returns before
-      and Climate.new(hilly, seasons, physics) returns after {
-    raising = Raising { plain, hilly, level, felt_plain: before.felt, felt_hilly: after.felt }
+  if Climate.new(plain, seasons, physics) returns on_plain
+      and Climate.new(hilly, seasons, physics) returns on_hilly {
+    raising = Raising { plain, hilly, level, plain_felt: on_plain.felt, hilly_felt: on_hilly.felt }
     distant_hills_fill_no_hollow(raising, reach, place)
 
     // Both maps have the same seas, and no sea sends more to this cell in any season.
     (cells, cell) = (plain.surface.cells, plain.surface.index(place))
-    steep = weathers_of(hilly, after.felt, seasons, physics)
-    gentle = weathers_of(plain, before.felt, seasons, physics)
+    plain_weathers = weathers_of(plain, on_plain.felt, seasons, physics)
+    hilly_weathers = weathers_of(hilly, on_hilly.felt, seasons, physics)
     hills_only_steepen_the_year(raising, seasons, physics)
-    land_leaves_the_seas_alone(before.seas, after.seas, cells, hilly.surface.cells)
+    land_leaves_the_seas_alone(on_plain.seas, on_hilly.seas, cells, hilly.surface.cells)
     prove every number in 0..seasons.size {
-      after.year.seasons[number].by_cell[cell] <= before.year.seasons[number].by_cell[cell]
+      on_hilly.year.seasons[number].by_cell[cell] <= on_plain.year.seasons[number].by_cell[cell]
     } by {
-      (less, more) = (after.year.seasons[number], before.year.seasons[number])
-      prove every sea, name in before.seas { less.sent(sea, cell) <= more.sent(sea, cell) } by {
+      (plain_rainfall, hilly_rainfall) =
+        (on_plain.year.seasons[number], on_hilly.year.seasons[number])
+      prove every sea, name in on_plain.seas {
+        hilly_rainfall.sent(sea, cell) <= plain_rainfall.sent(sea, cell)
+      } by {
         a_sea_has_no_land(name, cells)
+        (water, count) = (cells_of(name, cells), number + 1)
+        (is_spared, is_unraised) = (raising.spared(), raising.unraised())
         seasons_keep_order(
-          cells_of(name, cells),
-          cells.size,
-          steep,
-          gentle,
-          number + 1,
-          raising.spared(),
-          raising.unraised(),
+          water, cells.size, plain_weathers, hilly_weathers, count, is_spared, is_unraised,
         )
-        prove more.sent(sea, cell)
-          == year.flow_from(cells_of(name, cells), cells.size, gentle, number + 1).rain[cell]
-        prove raising.spared()[cell]
+        prove plain_rainfall.sent(sea, cell)
+          == year.flow_from(water, cells.size, plain_weathers, count).rain[cell]
+        prove is_spared[cell]
       }
 
-      rainfall.less_from_each_sea_is_less_rain(less, more, cell)
+      less_from_each_sea_is_less_rain(plain_rainfall, hilly_rainfall, cell)
     }
   }
 }
@@ -89,10 +91,11 @@ pub proof fn unsmoothed_hills_never_water_a_plain(
 ) {
   require is_plain_with_hills(plain, hilly, level), physics.height_smoothing_km <= plain.cell_km
   require plain.surface.has(place), hilly.surface.at(place) == plain.surface.at(place)
-  claim if Climate.new(plain, seasons, physics) returns before
-      and Climate.new(hilly, seasons, physics) returns after {
-    if before.rain(place, season) returns usual and after.rain(place, season) returns now {
-      now <= usual
+  claim if Climate.new(plain, seasons, physics) returns on_plain
+      and Climate.new(hilly, seasons, physics) returns on_hilly {
+    if on_plain.rain(place, season) returns plain_rain
+        and on_hilly.rain(place, season) returns hilly_rain {
+      hilly_rain <= plain_rain
     }
   }
 

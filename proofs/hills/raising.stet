@@ -1,4 +1,5 @@
 // Says what it is to raise hills on a level plain, in the terms that the promise and its proof use.
+// Throughout the proof, `plain` is the map without its hills and `hilly` is the map with them.
 
 import /src/grid { Grid, Place }
 import /src/means { Reach }
@@ -12,17 +13,17 @@ pub spec fn is_plain_with_hills(plain: World<Int>, hilly: World<Int>, level: Hei
     and hilly.wraps == plain.wraps
     and hilly.surface.columns == plain.surface.columns
     and hilly.surface.rows == plain.surface.rows
-    and every cell, before in plain.surface.cells {
-      is_raised_plain(before, hilly.surface.cells[cell], level)
+    and every cell, surface in plain.surface.cells {
+      is_raised_plain(surface, hilly.surface.cells[cell], level)
     }
 }
 
-// Whether `before` can be a cell of a plain at this level, and `after` the same cell once hills are
+// Whether `plain` can be a cell of a plain at this level, and `hilly` the same cell once hills are
 // raised. A plain's water is no higher than its land, and stays as it is.
-spec fn is_raised_plain(before: Surface<Int>, after: Surface<Int>, level: Height) -> Bool {
-  match before {
-    :land(height) => height == level and after is :land(raised) and raised >= level
-    :sea(_) | :lake(_, _) => before.height() <= level and after == before
+spec fn is_raised_plain(plain: Surface<Int>, hilly: Surface<Int>, level: Height) -> Bool {
+  match plain {
+    :land(height) => height == level and hilly is :land(raised) and raised >= level
+    :sea(_) | :lake(_, _) => plain.height() <= level and hilly == plain
   }
 }
 
@@ -61,10 +62,10 @@ pub spec fn hills_keep_from_low_water(
   }
 }
 
-// Whether `before` can be a felt height on a plain at this level, and `after` the same cell's once
+// Whether `plain` can be a felt height on a plain at this level, and `hilly` the same cell's once
 // hills are raised. Lower water makes a hollow in the plain, which the hills have to leave alone.
-pub spec fn is_felt_as_raised(before: Int, after: Int, level: Int) -> Bool {
-  if before == level { after >= level } else { before < level and after == before }
+pub spec fn is_felt_as_raised(plain: Int, hilly: Int, level: Int) -> Bool {
+  if plain == level { hilly >= level } else { plain < level and hilly == plain }
 }
 
 // A plain without its hills and with them, and the heights that the air feels on each.
@@ -72,27 +73,27 @@ pub spec data Raising {
   plain: World<Int>,
   hilly: World<Int>,
   level: Height,
-  felt_plain: Grid<FeltHeight>,
-  felt_hilly: Grid<FeltHeight>,
+  plain_felt: Grid<FeltHeight>,
+  hilly_felt: Grid<FeltHeight>,
 }
 
 pub spec fn Raising.fills_no_hollow(self) -> Bool {
   (columns, rows) = (@plain.surface.columns, @plain.surface.rows)
   is_plain_with_hills(@plain, @hilly, @level)
     and @plain.latitudes.size == rows
-    and @felt_plain.columns == columns
-    and @felt_plain.rows == rows
-    and @felt_hilly.columns == columns
-    and @felt_hilly.rows == rows
-    and every cell, before in @felt_plain.cells {
-      is_felt_as_raised(before, @felt_hilly.cells[cell], @level * per_meter)
+    and @plain_felt.columns == columns
+    and @plain_felt.rows == rows
+    and @hilly_felt.columns == columns
+    and @hilly_felt.rows == rows
+    and every cell, felt in @plain_felt.cells {
+      is_felt_as_raised(felt, @hilly_felt.cells[cell], @level * per_meter)
     }
 }
 
 // Marks the cells that are felt as they were.
 pub spec fn Raising.spared(self) -> [Bool] {
   range_list(0, @plain.surface.cells.size)
-    .map(cell => @felt_hilly.cells.get(cell) == @felt_plain.cells.get(cell))
+    .map(cell => @hilly_felt.cells.get(cell) == @plain_felt.cells.get(cell))
 }
 
 // Marks the cells whose own height is as it was, and so their warmth.
