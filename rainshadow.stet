@@ -7,14 +7,14 @@ part proofs/hills/promise, proofs/steady_winds
 
 import ./src/biomes { is_missing, is_tidy, limits_months, suits, takes_in }
 import ./src/grid
-import ./src/physics { Warmth, per_degree }
+import ./src/physics { Warmth, warmth_per_degree }
 import ./src/rainfall { Rainfall, added }
 import ./src/relief { felt_heights, reach_on }
 import ./src/routes
 import ./src/seas { are_the_seas, cells_of, find_seas }
 import ./src/share
 import ./src/transport { dry }
-import ./src/world { FeltHeight, check_fit, fit_together, per_meter }
+import ./src/world { FeltHeight, check_fit, fit_together, micrometers_per_meter }
 import ./src/year { Year, given_up_by, left_aloft_by, weathers_of }
 
 pub type Grid<T: Owned> = grid.Grid<T>
@@ -151,7 +151,8 @@ const days_per_month = 30
 
 // The least rain that any season gives for each 30 days, rounded down to whole millimeters.
 pub fn Climate.driest_month_mm(self, place: Place) -> Int {
-  // No season is drier than that, and some season falls short of a millimeter more.
+  // No season is drier than that, and some season falls short of a millimeter more. A month's 30
+  // days and a millimeter's 1,000 units are bare on purpose, to check the code's constants.
   claim every season, days in @season_days {
     if @rain(place, season) returns units { result * 1000 * days <= units * 30 }
   }
@@ -178,15 +179,18 @@ fn Climate.monthly_mm(self, cell: Size, season: Size) -> Int {
 
 // The year's mean warmth, in which each season counts for its number of days.
 pub fn Climate.celsius(self, place: Place) -> F64 {
-  F64(@sites.at(place).mean_warmth) / F64(per_degree)
+  F64(@sites.at(place).mean_warmth) / F64(warmth_per_degree)
 }
 
 // The height that the air feels, in meters. It's a weighted mean of the heights near the place.
-pub fn Climate.felt_height(self, place: Place) -> F64 { F64(@felt.at(place)) / F64(per_meter) }
+pub fn Climate.felt_height(self, place: Place) -> F64 {
+  F64(@felt.at(place)) / F64(micrometers_per_meter)
+}
 
 // Returns what a table of biomes is matched against, apart from the driest month.
 pub fn Climate.conditions(self, place: Place) -> Conditions {
-  // Both numbers are rounded down.
+  // Both numbers are rounded down. A millimeter's 1,000 units and a degree's 10,000 are bare on
+  // purpose, to check the code's constants.
   claim if @rain(place) returns units {
     result.rain_mm * 1000 <= units < (result.rain_mm + 1) * 1000
   }
@@ -197,7 +201,7 @@ pub fn Climate.conditions(self, place: Place) -> Conditions {
   site = @sites.at(place)
   Conditions {
     on: site.cover,
-    celsius: site.mean_warmth.floor_div(per_degree),
+    celsius: site.mean_warmth.floor_div(warmth_per_degree),
     rain_mm: @rain(place) / units_per_mm,
   }
 }

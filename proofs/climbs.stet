@@ -85,7 +85,8 @@ spec fn Slope.spares(self, wind: Wind, row: Int, sea_level: [Int]) -> Bool {
   warming =
     north.abs() * (sea_level[if wind.north < 0.0 { row + 1 } else { row - 1 }] - sea_level[row])
 
-  // A climb of a micrometer cools air by 65 millionths of Warmth's unit.
+  // The numbers are bare on purpose, to check the code's constants: a climb of a micrometer cools
+  // air by 65 millionths of Warmth's unit.
   climb <= 0 or 65 * climb <= 1_000_000 * warming
 }
 

@@ -5,11 +5,11 @@
 // up.
 
 import ./grid { Place }
-import ./physics { Chill, chill_per_meter }
+import ./physics { Chill, chill_per_micrometer, chill_per_warmth }
 import ./season_map { Rise, SeasonMap, Warming }
 import ./sides { Side, neighbor, wind_between }
 import ./smoothing { ticks_per_speed }
-import ./world { Speed, Wind, per_meter }
+import ./world { Speed, Wind }
 
 // How much the ground chills the air that goes from here to there, which is beyond this side.
 pub fn lift_toward<Sea: Owned>(
@@ -67,7 +67,8 @@ pub fn ticks(speed: Speed) -> Ticks {
 }
 
 // How fast air cools along the heading, as a Chill times a speed. That's its climb's cooling, less
-// its latitude's warming.
+// its latitude's warming. The numbers are bare on purpose, to check the code's constants: a Chill
+// is 65 for each micrometer climbed, and a million for each unit of Warmth.
 pub spec fn Heading.cooling(self) -> Int {
   65 * (@east_west.speed * @east_west.rise + @north_south.speed * @north_south.rise)
     - @north_south.speed * @warming * 1_000_000
@@ -78,8 +79,8 @@ pub fn Heading.lift(self, side: Side) -> Chill {
   claim if @cooling() <= 0 { result == 0 }
 
   warming = @warming_per_leg()
-  east_west_chill = chill_per_meter * @east_west.rise - warming
-  north_south_chill = chill_per_meter * @north_south.rise - warming
+  east_west_chill = chill_per_micrometer * @east_west.rise - warming
+  north_south_chill = chill_per_micrometer * @north_south.rise - warming
   match side {
     :east | :west =>
       net_chill(@east_west.speed, east_west_chill, @north_south.speed, north_south_chill)
@@ -88,19 +89,19 @@ pub fn Heading.lift(self, side: Side) -> Chill {
   }
 }
 
-// Both legs get the same part of the warming, rounded up. If it all went to the north-south leg, a
-// hill there would use it up, and add rain to the plain beside it.
+// Both legs get the same part of the warming, in a Chill's units and rounded up. If it all went to
+// the north-south leg, a hill there would use it up, and add rain to the plain beside it.
 fn Heading.warming_per_leg(self) -> Int {
-  spec total = @warming * per_meter * @north_south.speed
+  spec total = @warming * chill_per_warmth * @north_south.speed
   spec speeds = @east_west.speed + @north_south.speed
 
-  claim 0 <= result <= @warming * per_meter
+  claim 0 <= result <= @warming * chill_per_warmth
   claim total <= result * speeds <= total + speeds
 
   if @north_south.speed == 0 or @warming == 0 { return 0 }
 
   speed = i128(@east_west.speed) + @north_south.speed
-  Int((i128(@warming * per_meter) * @north_south.speed + speed - 1) / speed)
+  Int((i128(@warming * chill_per_warmth) * @north_south.speed + speed - 1) / speed)
 }
 
 // What's left of a leg's chill. If the other leg's is below zero, it comes off, by their speeds.

@@ -1,7 +1,9 @@
-// Climbing a kilometer chills air by this much.
-const per_km = 1000 * per_meter * chill_per_meter
+import ./world { micrometers_per_meter }
 
-fn leg(speed: Ticks, km: Int) -> Leg { Leg { speed, rise: 1000 * km * per_meter } }
+// Climbing a kilometer chills air by this much.
+const per_km = 1000 * micrometers_per_meter * chill_per_micrometer
+
+fn leg(speed: Ticks, km: Int) -> Leg { Leg { speed, rise: 1000 * km * micrometers_per_meter } }
 
 test "a warmer latitude offsets a climb" {
   // Climbing 2 km chills air by 13 degrees.

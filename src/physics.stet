@@ -1,7 +1,7 @@
 // How warm a place is, how much a sea evaporates, and how much water air drops when it's chilled.
 
 import ./share { Share, Units, part_of, units_per_mm, whole }
-import ./world { Days, Height, Latitude, per_meter }
+import ./world { Days, Height, Latitude, micrometers_per_meter }
 
 pub type Celsius = F64 where -200.0 <= it <= 200.0
 pub type Degrees = Int where 1 <= it <= 1000
@@ -37,15 +37,20 @@ pub data Physics {
 }
 
 // A temperature, in ten-thousandths of a degree Celsius.
-pub type Warmth = Int where -1000 * per_degree <= it <= 1000 * per_degree
-pub type SeaLevelWarmth = Int where -200 * per_degree <= it <= 200 * per_degree
+pub type Warmth = Int where -1000 * warmth_per_degree <= it <= 1000 * warmth_per_degree
+pub type SeaLevelWarmth = Int where -200 * warmth_per_degree <= it <= 200 * warmth_per_degree
 
-pub const per_degree = 10_000
+pub const warmth_per_degree = 10_000
 
-// How much air cools, in millionths of Warmth's units, so that a climb of a micrometer counts.
-pub type Chill = Int where 0 <= it <= 200_000 * per_meter * chill_per_meter
+// Each meter of height is this much colder: 6.5 °C a kilometer, as in the standard atmosphere.
+const warmth_per_meter = 65
 
-pub const chill_per_meter = 65  // 6.5 °C a kilometer, as in the standard atmosphere.
+// How much air cools on a step. Its unit is finer than Warmth's, so that a climb of a micrometer
+// counts. The most is that of a climb from the lowest height to the highest.
+pub type Chill = Int where 0 <= it <= 200_000 * warmth_per_meter * chill_per_warmth
+
+pub const chill_per_warmth = 1_000_000
+pub const chill_per_micrometer = warmth_per_meter * chill_per_warmth / micrometers_per_meter
 
 // Land and sea are slow to warm, so the warmest latitude only goes this much of the way to the sun.
 const sun_following = 0.5
@@ -62,16 +67,16 @@ pub fn sea_level_warmth(
   // Past a quarter turn from the warmest latitude there's no more sunlight to lose.
   sunlight = max((latitude - sun_following * sun_latitude).to_radians().cos(), 0.0)
   celsius = physics.pole_celsius + (physics.equator_celsius - physics.pole_celsius) * sunlight
-  (celsius * F64(per_degree)).round().to_int() else panic("warmth is a finite number")
+  (celsius * F64(warmth_per_degree)).round().to_int() else panic("warmth is a finite number")
 }
 
 pub fn warmth_at(height: Height, sea_level: SeaLevelWarmth) -> Warmth {
-  sea_level - chill_per_meter * height
+  sea_level - warmth_per_meter * height
 }
 
 // Returns what one cell of water gives up.
 pub fn evaporation_at(physics: Physics, warmth: Warmth, days: Days) -> Units {
-  above_frozen = max(F64(warmth) / F64(per_degree) - frozen_celsius, 0.0)
+  above_frozen = max(F64(warmth) / F64(warmth_per_degree) - frozen_celsius, 0.0)
   daily_mm = physics.evaporation_mm * above_frozen / (rated_celsius - frozen_celsius)
   (daily_mm * F64(days * units_per_mm)).round().to_int() else panic("evaporation is finite")
 }
@@ -87,11 +92,15 @@ pub fn share_dropped(
 ) -> Share {
   claim (result > 0) == (after < before or lift > 0)
 
-  chill = max(before - after, 0) * per_meter + lift
+  chill = max(before - after, 0) * chill_per_warmth + lift
   if chill == 0 { return 0 }
 
   // Every climb counts, even one of a few micrometers, whose share would round down to nothing.
-  Share(max(i128(whole) * chill / (chill + physics.halving_degrees * per_degree * per_meter), 1))
+  Share(max(i128(whole) * chill / (chill + halving_chill(physics)), 1))
+}
+
+fn halving_chill(physics: Physics) -> Chill {
+  physics.halving_degrees * warmth_per_degree * chill_per_warmth
 }
 
 // Air that's lifted further drops at least as large a share, and at least as many units. Level
@@ -112,11 +121,9 @@ pub proof fn rising_air_never_drops_less(
   claim on_high >= on_low
   claim part_of(water, on_high) >= part_of(water, on_low)
 
-  by_latitude = max(before - after, 0) * per_meter
+  by_latitude = max(before - after, 0) * chill_per_warmth
   (less, more) = (by_latitude + low, by_latitude + high)
-  if less > 0 {
-    more_chill_drops_no_less(less, more, physics.halving_degrees * per_degree * per_meter)
-  }
+  if less > 0 { more_chill_drops_no_less(less, more, halving_chill(physics)) }
 }
 
 proof fn more_chill_drops_no_less(less: Int, more: Int, halving: Int) {

@@ -1,5 +1,7 @@
 const earth = Physics {}
 
+fn climb(meters: Int) -> Chill { meters * micrometers_per_meter * chill_per_micrometer }
+
 test "warmth falls toward the poles and with height" {
   expect sea_level_warmth(earth, 0.0, 0.0) == 27_0000
   expect sea_level_warmth(earth, each(60.0, -60.0), 0.0) == 2_5000
@@ -25,15 +27,13 @@ test "only a chill wrings water out" {
 
 test "a lift's chill adds to a colder latitude's" {
   // Climbing 2 km chills air by 13 degrees.
-  expect share_dropped(earth, 20_0000, 18_0000, lift: 2000 * per_meter * chill_per_meter)
-    == whole / 2
+  expect share_dropped(earth, 20_0000, 18_0000, lift: climb(2000)) == whole / 2
 }
 
 test "the slightest lift drops some share, and the greatest leaves some" {
   physics = Physics { halving_degrees: each(1, 15, 1000) }
   expect share_dropped(physics, 0, 0, lift: 1) > 0
-  expect share_dropped(physics, 200_0000, -200_0000, lift: 200_000 * per_meter * chill_per_meter)
-    < whole
+  expect share_dropped(physics, 200_0000, -200_0000, lift: climb(200_000)) < whole
 }
 
 test "any settings give a warmth and an evaporation" (

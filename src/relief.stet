@@ -4,7 +4,7 @@ import ./grid { Grid, Place }
 import ./means { Ramp, Reach, Window, grid_mean, line_mean, row_means, row_of }
 import ./physics { HeightSmoothingKm }
 import ./smoothing { reach_of }
-import ./world { FeltHeight, Surface, World, per_meter }
+import ./world { FeltHeight, Surface, World, micrometers_per_meter }
 
 // Gives each cell the weighted mean of the heights of the cells that are near it.
 pub fn felt_heights<Sea: Owned>(
@@ -34,9 +34,11 @@ pub fn felt_heights<Sea: Owned>(
 
 pub fn own_heights<Sea: Owned>(surface: Grid<Surface<Sea>>) -> Grid<FeltHeight> {
   claim result.columns == surface.columns and result.rows == surface.rows
-  claim every cell, height in result.cells { height == surface.cells[cell].height() * per_meter }
+  claim every cell, height in result.cells {
+    height == surface.cells[cell].height() * micrometers_per_meter
+  }
 
-  surface.map(cell => FeltHeight(cell.height() * per_meter))
+  surface.map(cell => FeltHeight(cell.height() * micrometers_per_meter))
 }
 
 pub spec fn reach_on<Sea: Owned>(world: World<Sea>, smoothing_km: HeightSmoothingKm) -> Reach {

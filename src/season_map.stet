@@ -1,9 +1,9 @@
 // The map as the air meets it in one season, and what lies ahead of each cell.
 
 import ./grid { Grid, Place }
-import ./physics { Physics, SeaLevelWarmth, per_degree, sea_level_warmth }
+import ./physics { Physics, SeaLevelWarmth, sea_level_warmth, warmth_per_degree }
 import ./sides { Side, neighbor }
-import ./world { FeltHeight, Latitude, Season, Winds, World, per_meter }
+import ./world { FeltHeight, Latitude, Season, Winds, World, micrometers_per_meter }
 
 pub data SeasonMap<Sea: Owned> {
   world: read World<Sea>,
@@ -31,7 +31,7 @@ pub fn row_warmths(
 }
 
 // From one cell's felt height to the next's, in micrometers.
-pub type Rise = Int where -200_000 * per_meter <= it <= 200_000 * per_meter
+pub type Rise = Int where -200_000 * micrometers_per_meter <= it <= 200_000 * micrometers_per_meter
 
 pub fn SeasonMap.rise_toward(self, here: Place, side: Side) -> Rise {
   // Beyond a hollow on the map's edge, the ground is taken as level. Otherwise a hill behind it
@@ -44,11 +44,11 @@ pub fn SeasonMap.rise_toward(self, here: Place, side: Side) -> Rise {
 
 fn SeasonMap.may_be_hollow(self, here: Place) -> Bool {
   :land(height) = @world.surface.at(here) else return true
-  @felt.at(here) < height * per_meter
+  @felt.at(here) < height * micrometers_per_meter
 }
 
 // How much warmer the next row's latitude is, in the units of Warmth. It's 0 if that's colder.
-pub type Warming = Int where 0 <= it <= 400 * per_degree
+pub type Warming = Int where 0 <= it <= 400 * warmth_per_degree
 
 pub fn SeasonMap.warming_toward(self, here: Place, side: Side) -> Warming {
   (start, end) = @step_toward(here, side)

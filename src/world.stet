@@ -9,9 +9,10 @@ pub type Height = Int where -100_000 <= it <= 100_000
 
 // A height as the air feels it, in micrometers. Any coarser, and a gentle slope of small cells
 // would be a staircase, which rains in stripes.
-pub type FeltHeight = Int where -100_000 * per_meter <= it <= 100_000 * per_meter
+pub type FeltHeight = Int
+  where -100_000 * micrometers_per_meter <= it <= 100_000 * micrometers_per_meter
 
-pub const per_meter = 1_000_000
+pub const micrometers_per_meter = 1_000_000
 
 // In degrees north of the equator.
 pub type Latitude = F64 where -90.0 <= it <= 90.0

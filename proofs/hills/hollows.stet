@@ -4,7 +4,7 @@
 import /src/grid { Place }
 import /src/means { Reach, grid_mean, mean_is_between, mean_is_local }
 import /src/relief { are_means_of, own_heights }
-import /src/world { Height, World, per_meter }
+import /src/world { Height, World, micrometers_per_meter }
 import ./raising {
   Raising, hills_keep_from_low_water, is_felt_as_raised, is_near_a_hill, is_plain_with_hills,
 }
@@ -23,7 +23,7 @@ pub proof fn distant_hills_fill_no_hollow(raising: Raising, reach: Reach, place:
 
   one_cell_feels_the_hills(plain, hilly, level, reach, place)
   prove every cell, felt in raising.plain_felt.cells {
-    is_felt_as_raised(felt, raising.hilly_felt.cells[cell], level * per_meter)
+    is_felt_as_raised(felt, raising.hilly_felt.cells[cell], level * micrometers_per_meter)
   } by {
     here = plain.surface.place(cell)
     one_cell_feels_the_hills(plain, hilly, level, reach, here)
@@ -44,10 +44,10 @@ proof fn one_cell_feels_the_hills(
   spec (plain_felt, hilly_felt) =
     (grid_mean(plain_own, place, reach), grid_mean(hilly_own, place, reach))
 
-  claim is_felt_as_raised(plain_felt, hilly_felt, level * per_meter)
+  claim is_felt_as_raised(plain_felt, hilly_felt, level * micrometers_per_meter)
   claim is_near_a_hill(place, plain, hilly, reach) or hilly_felt == plain_felt
 
-  (felt_level, highest) = (level * per_meter, 100_000 * per_meter)
+  (felt_level, highest) = (level * micrometers_per_meter, 100_000 * micrometers_per_meter)
   if is_near_a_hill(place, plain, hilly, reach) {
     mean_is_between(plain_own, place, reach, felt_level, felt_level)
     mean_is_between(hilly_own, place, reach, felt_level, highest)

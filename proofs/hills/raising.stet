@@ -3,7 +3,7 @@
 
 import /src/grid { Grid, Place }
 import /src/means { Reach }
-import /src/world { FeltHeight, Height, Surface, World, per_meter }
+import /src/world { FeltHeight, Height, Surface, World, micrometers_per_meter }
 
 // The two worlds are the same but for some land that's higher in `hilly`. In `plain`, all the land
 // is at `level`, and no water is above that.
@@ -86,7 +86,7 @@ pub spec fn Raising.fills_no_hollow(self) -> Bool {
     and @hilly_felt.columns == columns
     and @hilly_felt.rows == rows
     and every cell, felt in @plain_felt.cells {
-      is_felt_as_raised(felt, @hilly_felt.cells[cell], @level * per_meter)
+      is_felt_as_raised(felt, @hilly_felt.cells[cell], @level * micrometers_per_meter)
     }
 }
 

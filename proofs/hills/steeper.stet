@@ -9,7 +9,7 @@ import /src/schedule { Schedule }
 import /src/season_map { SeasonMap }
 import /src/sides { Side, neighbor, wind_between }
 import /src/smoothing { prevailing }
-import /src/world { Season, per_meter }
+import /src/world { Season, micrometers_per_meter }
 import /src/year { Weather, weathers_of }
 import ./drier { TwoMaps, steepens_hop, steepens_route }
 import ./raising { Raising, is_felt_as_raised }
@@ -102,9 +102,17 @@ proof fn hills_only_lift_air(
   }
 
   // Air is only lifted on the plain as it leaves a hollow.
-  depth = raising.level * per_meter - plain.felt.at(here)
-  prove is_felt_as_raised(plain.felt.at(here), hilly.felt.at(here), raising.level * per_meter)
-  prove is_felt_as_raised(plain.felt.at(there), hilly.felt.at(there), raising.level * per_meter)
+  depth = raising.level * micrometers_per_meter - plain.felt.at(here)
+  prove is_felt_as_raised(
+    plain.felt.at(here),
+    hilly.felt.at(here),
+    raising.level * micrometers_per_meter,
+  )
+  prove is_felt_as_raised(
+    plain.felt.at(there),
+    hilly.felt.at(there),
+    raising.level * micrometers_per_meter,
+  )
   if depth > 0
       and wind_between(plain.winds, here, there) returns wind
       and Heading.of(plain, here, wind) returns plain_heading
@@ -126,7 +134,7 @@ proof fn hills_only_raise_a_rim(
 ) {
   require raising.fills_no_hollow(), is_met_as(raising, plain, hilly), plain.felt.has(here)
 
-  spec depth = raising.level * per_meter - plain.felt.at(here)
+  spec depth = raising.level * micrometers_per_meter - plain.felt.at(here)
 
   claim if depth > 0
       and plain.rise_toward(here, side) returns plain_rise
