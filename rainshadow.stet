@@ -7,9 +7,9 @@ part proofs/hills/promise, proofs/steady_winds
 
 import ./src/biomes { is_missing, is_tidy, limits_months, suits, takes_in }
 import ./src/grid
+import ./src/height_smoothing { felt_heights, reach_on }
 import ./src/physics { Warmth, warmth_per_degree }
 import ./src/rainfall { Rainfall, added }
-import ./src/relief { felt_heights, reach_on }
 import ./src/routes
 import ./src/seas { are_the_seas, cells_of, find_seas }
 import ./src/share

@@ -2,12 +2,13 @@
 
 import /src/flow { Flow }
 import /src/grid { Grid, Place }
-import /src/lift { Heading, blows_straight_out, lift_toward, ticks }
+import /src/lift { Heading, blows_straight_out, lift_toward }
 import /src/physics { Physics, sea_level_warmth, share_dropped }
 import /src/routes { hop, plan }
 import /src/season_map { SeasonMap, row_warmths }
 import /src/share { Units, nearest_part }
 import /src/sides { Side, neighbor, wind_between }
+import /src/ticks { leg_ticks }
 import /src/world { FeltHeight, Season, Wind, World }
 
 // Whatever water leaves a cell for one that's felt as higher, the rain on that cell grows by at
@@ -79,8 +80,8 @@ spec fn Slope.surrounds(self, here: Place, world: World<Int>, felt: Grid<FeltHei
 // Whether a wind keeps its height, goes downhill, or warms by latitude as much as its climb cools
 // it.
 spec fn Slope.spares(self, wind: Wind, row: Int, sea_level: [Int]) -> Bool {
-  east = if wind.east < 0.0 { -ticks(wind.east) } else { ticks(wind.east) }
-  north = if wind.north < 0.0 { -ticks(wind.north) } else { ticks(wind.north) }
+  east = if wind.east < 0.0 { -leg_ticks(wind.east) } else { leg_ticks(wind.east) }
+  north = if wind.north < 0.0 { -leg_ticks(wind.north) } else { leg_ticks(wind.north) }
   climb = east * @east + north * @north
   warming =
     north.abs() * (sea_level[if wind.north < 0.0 { row + 1 } else { row - 1 }] - sea_level[row])
@@ -158,8 +159,8 @@ proof fn spared_air_does_not_cool(
   heading: Heading,
 ) {
   require 0 < row < sea_level.size - 1, slope.spares(wind, row, sea_level)
-  require heading.east_west.speed == ticks(wind.east),
-    heading.north_south.speed == ticks(wind.north)
+  require heading.east_west.speed == leg_ticks(wind.east),
+    heading.north_south.speed == leg_ticks(wind.north)
   require heading.east_west.rise == if wind.east < 0.0 { -slope.east } else { slope.east }
   require heading.north_south.rise == if wind.north < 0.0 { -slope.north } else { slope.north }
   require heading.warming

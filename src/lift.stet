@@ -8,8 +8,8 @@ import ./grid { Place }
 import ./physics { Chill, chill_per_micrometer, chill_per_warmth }
 import ./season_map { Rise, SeasonMap, Warming }
 import ./sides { Side, neighbor, wind_between }
-import ./smoothing { ticks_per_speed }
-import ./world { Speed, Wind }
+import ./ticks { Ticks, leg_ticks }
+import ./world { Wind }
 
 // How much the ground chills the air that goes from here to there, which is beyond this side.
 pub fn lift_toward<Sea: Owned>(
@@ -45,8 +45,6 @@ pub spec fn blows_straight_out(wind: Wind, side: Side) -> Bool {
 // along a contour comes out exactly level.
 pub data Leg { speed: Ticks, rise: Rise }
 
-pub type Ticks = Int where it >= 0
-
 // A wind, and what lies ahead of it.
 pub data Heading { east_west: Leg, north_south: Leg, warming: Warming }
 
@@ -54,16 +52,10 @@ pub fn Heading.of<Sea: Owned>(map: SeasonMap<Sea>, here: Place, wind: Wind) -> H
   east_or_west: Side = if wind.east < 0.0 { :west } else { :east }
   north_or_south: Side = if wind.north < 0.0 { :south } else { :north }
   Heading {
-    east_west: Leg { speed: ticks(wind.east), rise: map.rise_toward(here, east_or_west) },
-    north_south: Leg { speed: ticks(wind.north), rise: map.rise_toward(here, north_or_south) },
+    east_west: Leg { speed: leg_ticks(wind.east), rise: map.rise_toward(here, east_or_west) },
+    north_south: Leg { speed: leg_ticks(wind.north), rise: map.rise_toward(here, north_or_south) },
     warming: map.warming_toward(here, north_or_south),
   }
-}
-
-// The slightest speed is one tick.
-pub fn ticks(speed: Speed) -> Ticks {
-  if speed == 0.0 { return 0 }
-  max((speed.abs() * ticks_per_speed).to_int() else panic("a Speed's ticks fit an Int"), 1)
 }
 
 // How fast air cools along the heading, as a Chill times a speed. That's its climb's cooling, less

@@ -1,5 +1,5 @@
 // Says what a weighted mean of heights is, in terms that only claims use, and proves that it goes
-// by the near cells alone. relief.stet is proved to take the same means.
+// by the near cells alone. height_smoothing.stet is proved to take the same means.
 
 import ./grid { Grid, Place }
 import ./world { FeltHeight }

@@ -1,5 +1,5 @@
 import ./grid { Grid }
-import ./relief { felt_heights }
+import ./height_smoothing { felt_heights }
 import ./world { Wind }
 
 // Three cells square, with a hill in the middle. Wind at 1 m/s crosses a cell in a day.

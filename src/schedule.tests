@@ -1,7 +1,7 @@
 import random
 import ./grid { Place }
+import ./height_smoothing { felt_heights }
 import ./physics { Physics }
-import ./relief { felt_heights }
 import ./world { Latitude, Season, Wind, World }
 
 fn routes_of(winds: Grid<Wind>, wraps: Bool) -> List<Route> {

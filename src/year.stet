@@ -7,8 +7,8 @@ import ./rainfall { Rainfall }
 import ./routes { Route }
 import ./schedule { Schedule }
 import ./share { Units }
-import ./smoothing { prevailing }
 import ./transport { carry, dry }
+import ./wind_smoothing { prevailing }
 import ./world { FeltHeight, Season, World }
 
 // What one season does at each cell. `evaporation` is what the cell gives up if it's water.

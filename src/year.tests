@@ -1,7 +1,7 @@
 import random
 import ./fates { Fates }
 import ./grid { Grid }
-import ./relief { felt_heights }
+import ./height_smoothing { felt_heights }
 import ./share { whole }
 import ./sides { BySide }
 import ./world { Latitude, Wind }

@@ -8,7 +8,7 @@ import /src/routes { Route, hop, plan }
 import /src/schedule { Schedule }
 import /src/season_map { SeasonMap }
 import /src/sides { Side, neighbor, wind_between }
-import /src/smoothing { prevailing }
+import /src/wind_smoothing { prevailing }
 import /src/world { Season, micrometers_per_meter }
 import /src/year { Weather, weathers_of }
 import ./drier { TwoMaps, steepens_hop, steepens_route }

@@ -3,7 +3,7 @@
 import ./grid { Grid, Place }
 import ./means { Ramp, Reach, Window, grid_mean, line_mean, row_means, row_of }
 import ./physics { HeightSmoothingKm }
-import ./smoothing { reach_of }
+import ./reach { reach_of }
 import ./world { FeltHeight, Surface, World, micrometers_per_meter }
 
 // Gives each cell the weighted mean of the heights of the cells that are near it.
@@ -16,20 +16,7 @@ pub fn felt_heights<Sea: Owned>(
     are_means_of(result, given, reach_on(world, smoothing_km))
   }
 
-  own = own_heights(world.surface)
-  if smoothing_km <= world.cell_km {
-    prove every place: Place {
-      if own.has(place) {
-        grid_mean(own, place, reach_on(world, smoothing_km)) == own.at(place)
-      }
-    } by {
-      means.mean_is_between(own, place, reach_on(world, smoothing_km), own.at(place), own.at(place))
-    }
-
-    return own
-  }
-
-  smoothed(own, reach_of(smoothing_km, world.cell_km), world.wraps)
+  smoothed(own_heights(world.surface), reach_of(smoothing_km, world.cell_km), world.wraps)
 }
 
 pub fn own_heights<Sea: Owned>(surface: Grid<Surface<Sea>>) -> Grid<FeltHeight> {
@@ -42,8 +29,7 @@ pub fn own_heights<Sea: Owned>(surface: Grid<Surface<Sea>>) -> Grid<FeltHeight> 
 }
 
 pub spec fn reach_on<Sea: Owned>(world: World<Sea>, smoothing_km: HeightSmoothingKm) -> Reach {
-  cells = if smoothing_km <= world.cell_km { 0 } else { reach_of(smoothing_km, world.cell_km) }
-  Reach { cells, wraps: world.wraps }
+  Reach { cells: reach_of(smoothing_km, world.cell_km), wraps: world.wraps }
 }
 
 pub spec fn are_means_of(felt: Grid<FeltHeight>, heights: Grid<FeltHeight>, reach: Reach) -> Bool {
@@ -53,8 +39,20 @@ pub spec fn are_means_of(felt: Grid<FeltHeight>, heights: Grid<FeltHeight>, reac
 }
 
 // A cell's weight is its column's times its row's, so the mean can be taken one way at a time.
-fn smoothed(heights: Grid<FeltHeight>, reach: Size, wraps: Bool) -> Grid<FeltHeight> {
-  claim are_means_of(result, heights, Reach { cells: reach, wraps })
+fn smoothed(take heights: Grid<FeltHeight>, reach: Size, wraps: Bool) -> Grid<FeltHeight> {
+  claim are_means_of(result, old heights, Reach { cells: reach, wraps })
+
+  // Each cell is its own mean, so this only saves time.
+  if reach == 0 {
+    spec alone = Reach { cells: 0, wraps }
+    prove every place: Place {
+      if heights.has(place) { grid_mean(heights, place, alone) == heights.at(place) }
+    } by {
+      means.mean_is_between(heights, place, alone, heights.at(place), heights.at(place))
+    }
+
+    return heights
+  }
 
   columns = transposed(along_rows(heights, reach, wraps))
   prove every column in 0..heights.columns {
@@ -106,30 +104,30 @@ fn along_line(line: [FeltHeight], reach: Size, wraps: Bool) -> List<FeltHeight> 
   claim every at, mean in result { mean == line_mean(line, at, Reach { cells: reach, wraps }) }
 
   if not wraps {
-    totals = Totals.of(line)
+    sums = LineSums.of(line)
     return List.filled_by(line.size, at => {
-      totals.mean(at, min(reach, at), min(reach, line.size - 1 - at), reach)
+      sums.mean(at, min(reach, at), min(reach, line.size - 1 - at), reach)
     })
   }
 
   // Each end is continued with cells from the other. One that's half way around is only ahead.
   (behind, ahead) = (min(reach, (line.size - 1) / 2), min(reach, line.size / 2))
-  totals = Totals.of(line[line.size - behind..] + line + line[..ahead])
-  List.filled_by(line.size, at => totals.mean(behind + at, behind, ahead, reach))
+  sums = LineSums.of(line[line.size - behind..] + line + line[..ahead])
+  List.filled_by(line.size, at => sums.mean(behind + at, behind, ahead, reach))
 }
 
 // For each position in a line, the total of the heights before it, and of each of those times its
 // own position. A few of these give any weighted mean, however many cells are in it.
-type Totals { heights: List<i128>, moments: List<i128> }
+type LineSums { heights: List<i128>, moments: List<i128> }
   claim @moments.size == @heights.size and every at in 0..@heights.size - 1 {
     @moments[at + 1] - @moments[at] == at * (@heights[at + 1] - @heights[at])
   }
 
-spec fn Totals.line(self) -> [Int] {
+spec fn LineSums.line(self) -> [Int] {
   range_list(0, @heights.size - 1).map(at => @heights[at + 1] - @heights[at])
 }
 
-fn Totals.of(line: [FeltHeight]) -> Totals {
+fn LineSums.of(line: [FeltHeight]) -> LineSums {
   claim result.line() == line
 
   var heights = List.filled(line.size + 1, i128(0)), moments = List.filled(line.size + 1, i128(0))
@@ -143,12 +141,12 @@ fn Totals.of(line: [FeltHeight]) -> Totals {
     moments[at + 1] = moments[at] + i128(at) * height
   }
 
-  Totals { heights, moments }
+  LineSums { heights, moments }
 }
 
 // Returns the mean of a cell and so many on either side, rounded down. The center weighs one more
 // than `reach`, and each step away from it takes one off.
-fn Totals.mean(self, center: Size, behind: Size, ahead: Size, reach: Size) -> FeltHeight {
+fn LineSums.mean(self, center: Size, behind: Size, ahead: Size, reach: Size) -> FeltHeight {
   require behind <= reach, ahead <= reach
   claim result == Window { line: @line(), center, behind, ahead, peak: reach + 1 }.mean()
 
@@ -160,20 +158,20 @@ fn Totals.mean(self, center: Size, behind: Size, ahead: Size, reach: Size) -> Fe
 }
 
 // Adds up the heights from `start` up to `end`, each times `base + slope * position`.
-fn Totals.ramp(self, start: Size, end: Size, base: Int, slope: Int) -> i128 {
+fn LineSums.ramp(self, start: Size, end: Size, base: Int, slope: Int) -> i128 {
   require start <= end < @heights.size
   claim result == Ramp { start, end, base, slope }.sum(@line())
 
-  proof totals_give_a_ramp(self, Ramp { start, end, base, slope })
+  proof sums_give_a_ramp(self, Ramp { start, end, base, slope })
   (@heights[end] - @heights[start]) * base + (@moments[end] - @moments[start]) * slope
 }
 
-proof fn totals_give_a_ramp(totals: Totals, ramp: Ramp) {
-  require 0 <= ramp.start <= ramp.end < totals.heights.size
-  claim ramp.sum(totals.line())
-    == (totals.heights[ramp.end] - totals.heights[ramp.start]) * ramp.base
-      + (totals.moments[ramp.end] - totals.moments[ramp.start]) * ramp.slope
+proof fn sums_give_a_ramp(sums: LineSums, ramp: Ramp) {
+  require 0 <= ramp.start <= ramp.end < sums.heights.size
+  claim ramp.sum(sums.line())
+    == (sums.heights[ramp.end] - sums.heights[ramp.start]) * ramp.base
+      + (sums.moments[ramp.end] - sums.moments[ramp.start]) * ramp.slope
   decreases ramp.end
 
-  if ramp.start < ramp.end { totals_give_a_ramp(totals, ramp.shorter()) }
+  if ramp.start < ramp.end { sums_give_a_ramp(sums, ramp.shorter()) }
 }

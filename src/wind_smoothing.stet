@@ -2,11 +2,9 @@
 
 import ./grid { Grid, Place }
 import ./physics { SmoothingKm }
+import ./reach { reach_of }
+import ./ticks { nearest_ticks, ticks_per_speed }
 import ./world { Kilometers, Speed, Wind, Winds }
-
-// Speeds are added up in whole ticks. Totals of floats would carry rounding from all over the map,
-// and so could stir a calm, or take a mean past the fastest Speed.
-pub const ticks_per_speed = F64(1 << 53)
 
 // Gives each cell the mean of the winds of the cells that are near it.
 pub fn prevailing(
@@ -23,29 +21,19 @@ pub fn prevailing(
   }
 
   :by_cell(winds) = given else return given
+  reach = reach_of(smoothing_km, cell_km)
 
   // These two have to be exact, even for a speed that isn't a whole number of ticks.
   if winds.cells.all(wind => wind == winds.cells[0]) { return :everywhere(winds.cells[0]) }
-  if smoothing_km <= cell_km { return given }
+  if reach == 0 { return given }
 
-  reach = reach_of(smoothing_km, cell_km)
-  east = Totals.of(winds, wind => wind.east)
-  north = Totals.of(winds, wind => wind.north)
+  east = CornerSums.of(winds, wind => wind.east)
+  north = CornerSums.of(winds, wind => wind.north)
   :by_cell(Grid<Wind>.filled_by(winds.columns, winds.rows, place => {
     columns = Span.around(place.column, reach, winds.columns, wraps)
     rows = Span.around(place.row, reach, winds.rows, wraps: false)
     Wind { east: east.mean(columns, rows), north: north.mean(columns, rows) }
   }))
-}
-
-// Returns the most columns, or rows, that can be between the centers of cells that are near.
-pub fn reach_of(smoothing_km: SmoothingKm, cell_km: Kilometers) -> Size {
-  require smoothing_km > cell_km
-  claim F64(result) * cell_km < smoothing_km <= F64(result + 1) * cell_km
-
-  // The quotient is rounded, so it's the product that decides about a cell on the border.
-  border = (smoothing_km / cell_km).round().to_int() else panic("a cell has some width")
-  if F64(border) * cell_km < smoothing_km { border } else { border - 1 }
 }
 
 // The columns or rows from `start` up to `end`. On a map that wraps, the columns can run past the
@@ -75,26 +63,26 @@ fn Span.around(center: Size, reach: Size, count: Size, wraps: Bool) -> Span {
 }
 
 // For each corner of a cell, the ticks of all the cells that are north and west of it. A few of
-// these give the total of any rectangle, however large it is.
-type Totals { columns: Size, by_corner: List<i128> }
+// these give the total of any rectangle, however large it is. Sums of floats would carry rounding
+// from all over the map, and so could stir a calm, or take a mean past the fastest Speed.
+type CornerSums { columns: Size, by_corner: List<i128> }
 
-fn Totals.of(winds: Grid<Wind>, speed_of: fn(Wind) -> Speed) -> Totals {
+fn CornerSums.of(winds: Grid<Wind>, speed_of: fn(Wind) -> Speed) -> CornerSums {
   width = winds.columns + 1
   var by_corner = List.filled(width * (winds.rows + 1), i128(0))
   for row in 0..winds.rows {
     var in_row: i128 = 0
     for column in 0..winds.columns {
-      speed = speed_of(winds.at(Place { column, row }))
-      in_row += (speed * ticks_per_speed).round().to_int() else panic("a Speed's ticks fit an Int")
+      in_row += nearest_ticks(speed_of(winds.at(Place { column, row })))
       above = row * width + column + 1
       by_corner[above + width] = by_corner[above] + in_row
     }
   }
 
-  Totals { columns: winds.columns, by_corner }
+  CornerSums { columns: winds.columns, by_corner }
 }
 
-fn Totals.mean(self, columns: Span, rows: Span) -> Speed {
+fn CornerSums.mean(self, columns: Span, rows: Span) -> Speed {
   var ticks = @west_of(min(columns.end, @columns), rows) - @west_of(columns.start, rows)
   if columns.end > @columns { ticks += @west_of(columns.end - @columns, rows) }
 
@@ -102,7 +90,7 @@ fn Totals.mean(self, columns: Span, rows: Span) -> Speed {
   F64(Int(ticks / count)) / ticks_per_speed
 }
 
-fn Totals.west_of(self, column: Size, rows: Span) -> i128 {
+fn CornerSums.west_of(self, column: Size, rows: Span) -> i128 {
   width = @columns + 1
   @by_corner[rows.end * width + column] - @by_corner[rows.start * width + column]
 }
