@@ -5,7 +5,7 @@ pub module
 
 part proofs/hills/promise, proofs/steady_winds
 
-import ./src/biomes { is_missing, is_tidy, limits_months, suits, takes_in }
+import ./src/biomes { is_missing, is_tidy, limits_months, needs_months, suits }
 import ./src/grid
 import ./src/height_smoothing { felt_heights, reach_on }
 import ./src/physics { Warmth, warmth_per_degree }
@@ -206,25 +206,14 @@ pub fn Climate.conditions(self, place: Place) -> Conditions {
   }
 }
 
-// All that a table sees of a cell, which is its conditions with their driest month.
-fn Climate.profile(self, place: Place) -> Conditions {
-  claim if @conditions(place) returns conditions {
-    Conditions { ..result, driest_month_mm: none } == conditions
-  }
-
-  claim if @driest_month_mm(place) returns mm { result.driest_month_mm == mm }
-
-  Conditions { ..@conditions(place), driest_month_mm: @driest_month_mm(place) }
-}
-
 // Gives each cell the biome of the first rule that fits it, or fails with the cells that none fits.
 pub fn Climate.biomes<Sea: Owned, Biome: Owned + Copy>(self, rules: [Rule<Biome>]) -> Grid<Biome>
     fails MissingClimates {
   claim if succeeds {
     result.columns == @sites.columns and result.rows == @sites.rows and every place: Place {
       if @sites.has(place) {
-        profile = @profile(place)
-        rules.first_where(rule => suits(rule, profile)) is some(first)
+        conditions = @seen_by(rules, place)
+        rules.first_where(rule => suits(rule, conditions)) is some(first)
           and identical(result.at(place), first.biome)
       }
     }
@@ -234,9 +223,8 @@ pub fn Climate.biomes<Sea: Owned, Biome: Owned + Copy>(self, rules: [Rule<Biome>
   claim if fails MissingClimates(report) { not report.cells.is_empty() and is_tidy(report.cells) }
   claim if fails MissingClimates(report) {
     every place: Place {
-      if @sites.has(place) and is_missing(@profile(place), rules) {
-        climate = if limits_months(rules) { @profile(place) } else { @conditions(place) }
-        report.cells.get(climate) is some(places) and places.has(place)
+      if @sites.has(place) and is_missing(@seen_by(rules, place), rules) {
+        report.cells.get(@seen_by(rules, place)) is some(places) and places.has(place)
       }
     }
   }
@@ -248,26 +236,35 @@ pub fn Climate.biomes<Sea: Owned, Biome: Owned + Copy>(self, rules: [Rule<Biome>
     }
   }
 
-  // A reported climate has all of its cells and no others, and no row fits any case of it.
+  // A reported climate has all of its cells and no others.
   claim if fails MissingClimates(report) {
     every climate, places in report.cells {
       every place: Place {
-        places.has(place) == (@sites.has(place) and takes_in(climate, @profile(place)))
+        places.has(place) == (@sites.has(place) and @seen_by(rules, place) == climate)
       }
     }
   }
 
+  // No row fits it. If it doesn't give a driest month, none would fit with any month.
   claim if fails MissingClimates(report) {
     every climate, _ in report.cells {
-      every other: Conditions {
-        if takes_in(climate, other) { is_missing(other, rules) }
-      }
+      is_missing(climate, rules)
+        and if climate.driest_month_mm is none {
+          every mm: Int {
+            is_missing(Conditions { ..climate, driest_month_mm: mm }, rules)
+          }
+        }
     }
   }
 
-  map = Grid<Conditions>.filled_by(@sites.columns, @sites.rows, place => @profile(place))
+  map = if needs_months(rules) {
+    Grid<Conditions>.filled_by(@sites.columns, @sites.rows, place => @full_conditions(place))
+  } else {
+    Grid<Conditions>.filled_by(@sites.columns, @sites.rows, place => @conditions(place))
+  }
+
   prove every place: Place {
-    if @sites.has(place) { map.cells[map.index(place)] == @profile(place) }
+    if @sites.has(place) { map.cells[map.index(place)] == @seen_by(rules, place) }
   }
 
   biomes.assign(map, rules)
@@ -431,4 +428,24 @@ spec fn warmth_by_days<Sea: Owned>(
   physics: Physics,
 ) -> Int {
   seasons.sum(season => (routes.warmths(world, season, physics).get(cell) else 0) * season.days)
+}
+
+// A table is only given the driest month if some row limits it, and a report has what it was given.
+spec fn Climate.seen_by<Sea: Owned, Biome: Owned>(
+  self,
+  rules: [Rule<Biome>],
+  place: Place,
+) -> Conditions {
+  if limits_months(rules) { @full_conditions(place) } else { @conditions(place) }
+}
+
+// A cell's conditions, with their driest month.
+fn Climate.full_conditions(self, place: Place) -> Conditions {
+  claim if @conditions(place) returns conditions {
+    Conditions { ..result, driest_month_mm: none } == conditions
+  }
+
+  claim if @driest_month_mm(place) returns mm { result.driest_month_mm == mm }
+
+  Conditions { ..@conditions(place), driest_month_mm: @driest_month_mm(place) }
 }

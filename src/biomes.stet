@@ -4,8 +4,8 @@ import ./grid { Grid, Place }
 
 pub type Cover = land | water
 
-// A climate: the year's mean warmth, its total rain and perhaps its driest month. The numbers are
-// rounded down, which never moves one across a Band's bound.
+// A climate: the year's mean warmth, its total rain and its driest month, which is none if it isn't
+// given. The numbers are rounded down, which never moves one across a Band's bound.
 pub data Conditions { on: Cover, celsius: Int, rain_mm: Int, driest_month_mm: Int? = none }
 
 pub Conditions is Shown {
@@ -13,14 +13,6 @@ pub Conditions is Shown {
     month = @driest_month_mm.map(mm => " and a driest month of {mm} mm") else ""
     "{@on} at {@celsius} °C with {@rain_mm} mm of rain{month}"
   }
-}
-
-// Whether `other` is a case of this climate. One with no driest month takes in every month.
-pub spec fn takes_in(climate: Conditions, other: Conditions) -> Bool {
-  other.on == climate.on
-    and other.celsius == climate.celsius
-    and other.rain_mm == climate.rain_mm
-    and (climate.driest_month_mm is none or other.driest_month_mm == climate.driest_month_mm)
 }
 
 // A band includes its lower bound but not its upper one, so bands that share a bound leave no gap.
@@ -83,9 +75,20 @@ pub spec fn limits_months<Biome: Owned>(rules: [Rule<Biome>]) -> Bool {
   any rule in rules { rule.driest_month_mm is not :all }
 }
 
-// The climate that a cell is reported under.
-pub fn as_reported(conditions: Conditions, with_month: Bool) -> Conditions {
-  if with_month { conditions } else { Conditions { ..conditions, driest_month_mm: none } }
+// Whether a table has to be given each cell's driest month.
+pub fn needs_months<Biome: Owned>(rules: [Rule<Biome>]) -> Bool {
+  claim result == limits_months(rules)
+
+  // If not, no month would change whether any row fits.
+  claim if not result {
+    every rule in rules {
+      every conditions: Conditions {
+        suits(rule, conditions) == suits(rule, Conditions { ..conditions, driest_month_mm: none })
+      }
+    }
+  }
+
+  rules.any(rule => rule.driest_month_mm is not :all)
 }
 
 // The cells that no row fits, each under its own conditions. Those have the driest month if any row
@@ -163,13 +166,12 @@ fn find_gaps<Biome: Owned>(
   claim lists_the_gaps(result, map, rules, map.cells.size) and is_tidy(result)
   claim result.is_empty() == map.cells.all(conditions => not is_missing(conditions, rules))
 
-  with_month = rules.any(rule => rule.driest_month_mm is not :all)
   var gaps = Map<Conditions, List<Place>>()
   for cell, conditions in map.cells {
     invariant lists_the_gaps(gaps, map, rules, cell) and is_tidy(gaps)
 
     if not is_covered(conditions, rules) {
-      gaps.get_or_insert(as_reported(conditions, with_month), []).push(map.place(cell))
+      gaps.get_or_insert(conditions, []).push(map.place(cell))
     }
   }
 
@@ -184,17 +186,16 @@ spec fn lists_the_gaps<Biome: Owned>(
   rules: [Rule<Biome>],
   count: Int,
 ) -> Bool {
-  with_month = limits_months(rules)
   (every cell, conditions in map.cells {
     if cell < count and is_missing(conditions, rules) {
-      gaps.get(as_reported(conditions, with_month)) is some(places) and places.has(map.place(cell))
+      gaps.get(conditions) is some(places) and places.has(map.place(cell))
     }
   })
     and every conditions, places in gaps {
       every place in places {
         map.has(place)
           and map.index(place) < count
-          and as_reported(map.at(place), with_month) == conditions
+          and map.at(place) == conditions
           and is_missing(map.at(place), rules)
       }
     }
