@@ -6,14 +6,14 @@ pub module
 part proofs/hills/promise, proofs/steady_winds
 
 import ./src/biomes { is_missing, is_tidy, limits_months, needs_months, suits }
+import ./src/driest_month
 import ./src/grid
-import ./src/height_smoothing { felt_heights, reach_on }
-import ./src/physics { Warmth, warmth_per_degree }
-import ./src/rainfall { Rainfall, added }
-import ./src/routes
+import ./src/height_smoothing { felt_heights }
+import ./src/physics { warmth_per_degree }
 import ./src/seas { are_the_seas, cells_of, find_seas }
 import ./src/share
-import ./src/transport { dry }
+import ./src/sites { Site, covers_match, has_mean_warmths, survey }
+import ./src/sources { has_no_repeats, number_of }
 import ./src/world { FeltHeight, check_fit, fit_together, micrometers_per_meter }
 import ./src/year { Year, given_up_by, left_aloft_by, weathers_of }
 
@@ -42,6 +42,7 @@ pub type SmoothingKm = physics.SmoothingKm
 pub type HeightSmoothingKm = physics.HeightSmoothingKm
 
 pub type Units = share.Units
+pub type Source<Sea: Owned> = sources.Source<Sea>
 pub type Budget = year.Budget
 pub type TooMuchWater = year.TooMuchWater
 
@@ -71,9 +72,7 @@ pub type Climate<Sea: Owned> {
   claim has_no_repeats(@seas)
   claim @season_days.size == @year.seasons.size and @season_days.size > 0
 
-// `mean_warmth` is over the year, and is rounded down.
-type Site { cover: Cover, mean_warmth: Warmth }
-
+// Follows the water of every sea through the seasons, which together make the year.
 pub fn Climate.new<Sea: Owned + Key + Copy>(
   world: World<Sea>,
   seasons: [Season],
@@ -134,20 +133,19 @@ pub fn Climate.new<Sea: Owned + Key + Copy>(
   }
 }
 
+// The rain that fell on a place, in whole units.
 pub fn Climate.rain(self, place: Place, season: Size? = none) -> Units {
   spec by_season = @year.seasons.map(rainfall => rainfall.by_cell.get(@sites.index(place)) else 0)
 
   claim result == if season is some(number) { by_season[number] } else { by_season.sum() }
 
   cell = @sites.index(place)
-  @rainfalls(season).sum(rainfall => rainfall.by_cell[cell])
+  @year.rainfalls(season).sum(rainfall => rainfall.by_cell[cell])
 }
 
 pub fn Climate.rain_mm(self, place: Place, season: Size? = none) -> F64 {
   F64(@rain(place, season)) / F64(units_per_mm)
 }
-
-const days_per_month = 30
 
 // The least rain that any season gives for each 30 days, rounded down to whole millimeters.
 pub fn Climate.driest_month_mm(self, place: Place) -> Int {
@@ -159,22 +157,7 @@ pub fn Climate.driest_month_mm(self, place: Place) -> Int {
 
   claim any season, days in @season_days { @rain(place, season) * 30 < (result + 1) * 1000 * days }
 
-  cell = @sites.index(place)
-  var driest = @monthly_mm(cell, 0)
-  for season in 1..@season_days.size {
-    invariant every done in 0..season {
-      driest * 1000 * @season_days[done] <= @year.seasons[done].by_cell[cell] * 30
-    }
-
-    driest = min(driest, @monthly_mm(cell, season))
-  }
-
-  driest
-}
-
-fn Climate.monthly_mm(self, cell: Size, season: Size) -> Int {
-  units = @year.seasons[season].by_cell[cell]
-  units.mul_div(days_per_month, @season_days[season] * units_per_mm, :floor) else never
+  driest_month.mm_at(@sites.index(place), @year.seasons, @season_days)
 }
 
 // The year's mean warmth, in which each season counts for its number of days.
@@ -270,9 +253,6 @@ pub fn Climate.biomes<Sea: Owned, Biome: Owned + Copy>(self, rules: [Rule<Biome>
   biomes.assign(map, rules)
 }
 
-// The part of a place's rain that evaporated from one sea.
-pub data Source<Sea: Owned> { sea: Sea, rain: Units }
-
 // Returns the seas whose water fell on a place, with the largest contribution first.
 pub fn Climate.seas_watering<Sea: Owned + Copy>(
   self,
@@ -286,12 +266,12 @@ pub fn Climate.seas_watering<Sea: Owned + Copy>(
   spec cell = @sites.index(place)
 
   claim every source in result {
-    0 <= @number_of(source.sea) < @seas.size
-      and source.rain == @sent(@number_of(source.sea), cell, season)
+    0 <= number_of(@seas, source.sea) < @seas.size
+      and source.rain == @year.sent(number_of(@seas, source.sea), cell, season)
   }
 
   claim every number, name in @seas {
-    if @sent(number, cell, season) > 0 {
+    if @year.sent(number, cell, season) > 0 {
       any source in result { identical(source.sea, name) }
     }
   }
@@ -302,132 +282,23 @@ pub fn Climate.seas_watering<Sea: Owned + Copy>(
       (earlier, later) = (result[i], result[j])
       not identical(earlier.sea, later.sea)
         and earlier.rain >= later.rain
-        and if earlier.rain == later.rain { @number_of(earlier.sea) < @number_of(later.sea) }
+        and if earlier.rain == later.rain {
+          number_of(@seas, earlier.sea) < number_of(@seas, later.sea)
+        }
     }
   }
 
-  by_sea = origins(@rainfalls(season), @sites.index(place), @seas.size)
-  prove every number, name in @seas { @number_of(name) == number }
-  prove every number, units in by_sea { units == @sent(number, cell, season) }
-  var sources = List<Source<Sea>>()
-  for number, rain in by_sea {
-    invariant sources.sum(source => source.rain) == by_sea[..number].sum()
-    invariant every source in sources {
-      0 <= @number_of(source.sea) < number and source.rain == by_sea[@number_of(source.sea)]
-    }
-
-    invariant every done in 0..number {
-      if by_sea[done] > 0 {
-        any source in sources { identical(source.sea, @seas[done]) }
-      }
-    }
-
-    invariant every j in 0..sources.size {
-      every i in 0..j { @number_of(sources[i].sea) < @number_of(sources[j].sea) }
-    }
-
-    if rain > 0 { sources.push(Source { sea: @seas[number], rain }) }
-  }
-
-  sources.sort_by(source => -source.rain)
-  sources
+  by_sea = sources.origins(@year.rainfalls(season), @sites.index(place), @seas.size)
+  prove every number, units in by_sea { units == @year.sent(number, cell, season) }
+  sources.largest_first(@seas, by_sea)
 }
 
-// The position of a name in `seas`, or -1.
-spec fn Climate.number_of(self, name: Sea) -> Int {
-  @seas.find_where(sea => identical(sea, name)) else -1
-}
-
-// What the sea of this number sent to a cell, in one season or in the whole year.
-spec fn Climate.sent(self, sea: Int, cell: Size, season: Size?) -> Int {
-  number = season else return @year.seasons.sum(rainfall => rainfall.sent(sea, cell))
-  if number < @year.seasons.size { @year.seasons[number].sent(sea, cell) } else { 0 }
-}
-
-spec fn has_no_repeats<Sea: Exact>(names: [Sea]) -> Bool {
-  every j in 0..names.size {
-    every i in 0..j { not identical(names[i], names[j]) }
-  }
-}
-
+// Where all of the year's water went, in whole units.
 pub fn Climate.budget(self) -> Budget {
   claim result.evaporated == result.rained + result.aloft + result.blown_off
   claim result.rained == @year.seasons.sum(season => season.by_cell.sum())
 
   @year.budget
-}
-
-fn Climate.rainfalls(self, season: Size?) -> [Rainfall] {
-  if season is some(number) { @year.seasons[number..number + 1] } else { @year.seasons }
-}
-
-// Returns what each sea sent to a cell, over all of these seasons.
-fn origins(rainfalls: [Rainfall], cell: Size, sea_count: Size) -> List<Units> {
-  claim result.sum() == rainfalls.sum(rainfall => rainfall.by_cell.get(cell) else 0)
-  claim result.size == sea_count
-  claim every sea, units in result { units == rainfalls.sum(rainfall => rainfall.sent(sea, cell)) }
-
-  var by_sea = dry(sea_count)
-  for rainfall in rainfalls { by_sea = added(by_sea, rainfall.origins(cell)) }
-
-  by_sea
-}
-
-fn survey<Sea: Owned>(world: World<Sea>, seasons: [Season], physics: Physics) -> Grid<Site> {
-  claim covers_match(result, world.surface)
-  claim has_mean_warmths(result, world, seasons, physics)
-
-  var warmth_days = List.filled(world.surface.cells.size, 0)
-  for number, season in seasons {
-    invariant every cell, total in warmth_days {
-      total == warmth_by_days(cell, world, seasons[..number], physics)
-    }
-
-    for cell, warmth in routes.warmths(world, season, physics) {
-      warmth_days[cell] += warmth * season.days
-    }
-  }
-
-  days = seasons.sum(season => season.days)
-  Grid<Site>.filled_by(world.surface.columns, world.surface.rows, place => {
-    Site {
-      cover: if world.surface.at(place) is :land(_) { :land } else { :water },
-      mean_warmth: warmth_days[world.surface.index(place)].floor_div(days),
-    }
-  })
-}
-
-// There's a site for each cell, and seas and lakes are both water.
-spec fn covers_match<Sea: Owned>(sites: Grid<Site>, surface: Grid<Surface<Sea>>) -> Bool {
-  sites.columns == surface.columns
-    and sites.rows == surface.rows
-    and every cell, site in sites.cells {
-      (site.cover is :water) == (surface.cells[cell] is :sea(_) | :lake(_, _))
-    }
-}
-
-// Each site has the mean of its cell's warmth over the year's days, rounded down.
-spec fn has_mean_warmths<Sea: Owned>(
-  sites: Grid<Site>,
-  world: World<Sea>,
-  seasons: [Season],
-  physics: Physics,
-) -> Bool {
-  days = seasons.sum(season => season.days)
-  every cell, site in sites.cells {
-    site.mean_warmth * days
-      <= warmth_by_days(cell, world, seasons, physics)
-      < (site.mean_warmth + 1) * days
-  }
-}
-
-spec fn warmth_by_days<Sea: Owned>(
-  cell: Int,
-  world: World<Sea>,
-  seasons: [Season],
-  physics: Physics,
-) -> Int {
-  seasons.sum(season => (routes.warmths(world, season, physics).get(cell) else 0) * season.days)
 }
 
 // A table is only given the driest month if some row limits it, and a report has what it was given.

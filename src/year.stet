@@ -102,6 +102,17 @@ pub spec fn Year.credits(self, number: Int, sea: [Int], weathers: [Weather]) -> 
   }
 }
 
+// The rain of one season, or with none, of them all.
+pub fn Year.rainfalls(self, season: Size?) -> [Rainfall] {
+  if season is some(number) { @seasons[number..number + 1] } else { @seasons }
+}
+
+// What the sea of this number sent to a cell, in one season or in the whole year.
+pub spec fn Year.sent(self, sea: Int, cell: Size, season: Size?) -> Int {
+  number = season else return @seasons.sum(rainfall => rainfall.sent(sea, cell))
+  if number < @seasons.size { @seasons[number].sent(sea, cell) } else { 0 }
+}
+
 // Each sea is given as a list of its cells.
 pub fn Year.new(cell_count: Size, weathers: [Weather], seas: [List<Size>]) -> Year
     fails TooMuchWater {

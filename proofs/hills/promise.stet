@@ -18,6 +18,7 @@ import /proofs/hills/same_seas {
   a_sea_has_no_land, land_leaves_the_seas_alone, less_from_each_sea_is_less_rain,
 }
 import /proofs/hills/steeper { hills_only_steepen_the_year }
+import /src/height_smoothing { reach_on }
 
 // A cell of a level plain that's near no hill gets no more rain for the hills that were raised, in
 // any season or in the whole year, so long as no cell is near both a hill and lower water.
