@@ -5,6 +5,7 @@ pub module
 
 part proofs/hills/promise, proofs/steady_winds
 
+import ./proofs/climbs  // No code calls it, but this ships its proofs with the package.
 import ./src/biomes { is_missing, is_tidy, limits_months, needs_months, suits }
 import ./src/driest_month
 import ./src/grid

@@ -1,15 +1,15 @@
 // Proves the rules about rising air and even slopes, on the routes that a season really has.
 
-import /src/flow { Flow }
-import /src/grid { Grid, Place }
-import /src/lift { Heading, blows_straight_out, lift_toward }
-import /src/physics { Physics, sea_level_warmth, share_dropped }
-import /src/routes { hop, plan }
-import /src/season_map { SeasonMap, row_warmths }
-import /src/share { Units, nearest_part }
-import /src/sides { Side, neighbor, wind_between }
-import /src/ticks { leg_ticks }
-import /src/world { FeltHeight, Season, Wind, World }
+import ../src/flow { Flow }
+import ../src/grid { Grid, Place }
+import ../src/lift { Heading, blows_straight_out, lift_toward }
+import ../src/physics { Physics, sea_level_warmth, share_dropped }
+import ../src/routes { hop, plan }
+import ../src/season_map { SeasonMap, row_warmths }
+import ../src/share { Units, nearest_part }
+import ../src/sides { Side, neighbor, wind_between }
+import ../src/ticks { leg_ticks }
+import ../src/world { FeltHeight, Season, Wind, World }
 
 // Whatever water leaves a cell for one that's felt as higher, the rain on that cell grows by at
 // least what the same air would drop if the two were level. The rest travels on from there. If the

@@ -1,9 +1,9 @@
 // Step 4: since no season leaves more of a sea's water aloft on the hilly map, the next one starts
 // with no more either, and so on through the year.
 
-import /src/flow { Flow }
-import /src/share { Units }
-import /src/year { Weather, flow_from, moistened }
+import ../../src/flow { Flow }
+import ../../src/share { Units }
+import ../../src/year { Weather, flow_from, moistened }
 import ./drier { TwoMaps, adds_no_water, carrying_keeps_order }
 import ./steeper { steepens_year }
 

@@ -1,12 +1,12 @@
 // Step 3: in a season whose routes differ only in that some hops drop more, a hilly map that starts
 // with no more water anywhere never has more, however the units are rounded.
 
-import /src/fates { Fates }
-import /src/flow { Flow, Split }
-import /src/routes { Hop, Route }
-import /src/schedule { Schedule }
-import /src/share { Share, nearest_part }
-import /src/sides { Side }
+import ../../src/fates { Fates }
+import ../../src/flow { Flow, Split }
+import ../../src/routes { Hop, Route }
+import ../../src/schedule { Schedule }
+import ../../src/share { Share, nearest_part }
+import ../../src/sides { Side }
 
 // A season's routes on each map. `is_spared` marks the cells onto which each hop drops the same
 // share on both.

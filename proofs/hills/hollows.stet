@@ -1,10 +1,10 @@
 // Step 1: hills that keep away from lower water are felt only near themselves, and fill none of the
 // hollow that the water makes in the felt plain.
 
-import /src/grid { Place }
-import /src/height_smoothing { are_means_of, own_heights }
-import /src/means { Reach, grid_mean, mean_is_between, mean_is_local }
-import /src/world { Height, World, micrometers_per_meter }
+import ../../src/grid { Place }
+import ../../src/height_smoothing { are_means_of, own_heights }
+import ../../src/means { Reach, grid_mean, mean_is_between, mean_is_local }
+import ../../src/world { Height, World, micrometers_per_meter }
 import ./raising {
   Raising, hills_keep_from_low_water, is_felt_as_raised, is_near_a_hill, is_plain_with_hills,
 }

@@ -9,16 +9,14 @@
 
 part of rainshadow
 
-import /proofs/hills/all_year { seasons_keep_order }
-import /proofs/hills/hollows { distant_hills_fill_no_hollow }
-import /proofs/hills/raising {
-  Raising, hills_keep_from_low_water, is_near_a_hill, is_plain_with_hills,
-}
-import /proofs/hills/same_seas {
+import ./all_year { seasons_keep_order }
+import ./hollows { distant_hills_fill_no_hollow }
+import ./raising { Raising, hills_keep_from_low_water, is_near_a_hill, is_plain_with_hills }
+import ./same_seas {
   a_sea_has_no_land, land_leaves_the_seas_alone, less_from_each_sea_is_less_rain,
 }
-import /proofs/hills/steeper { hills_only_steepen_the_year }
-import /src/height_smoothing { reach_on }
+import ./steeper { hills_only_steepen_the_year }
+import ../../src/height_smoothing { reach_on }
 
 // A cell of a level plain that's near no hill gets no more rain for the hills that were raised, in
 // any season or in the whole year, so long as no cell is near both a hill and lower water.

@@ -1,9 +1,9 @@
 // Says what it is to raise hills on a level plain, in the terms that the promise and its proof use.
 // Throughout the proof, `plain` is the map without its hills and `hilly` is the map with them.
 
-import /src/grid { Grid, Place }
-import /src/means { Reach }
-import /src/world { FeltHeight, Height, Surface, World, micrometers_per_meter }
+import ../../src/grid { Grid, Place }
+import ../../src/means { Reach }
+import ../../src/world { FeltHeight, Height, Surface, World, micrometers_per_meter }
 
 // The two worlds are the same but for some land that's higher in `hilly`. In `plain`, all the land
 // is at `level`, and no water is above that.

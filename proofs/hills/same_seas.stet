@@ -1,9 +1,9 @@
 // Step 5: raising land leaves a map with the same seas, in the same order and on the same cells.
 // So less from each sea is less rain.
 
-import /src/rainfall { Rainfall }
-import /src/seas { are_the_seas, cells_of, first_cell, is_part_of }
-import /src/world { Surface }
+import ../../src/rainfall { Rainfall }
+import ../../src/seas { are_the_seas, cells_of, first_cell, is_part_of }
+import ../../src/world { Surface }
 
 // The two maps differ at most in the heights of their land.
 pub spec fn have_the_same_water(plain: [Surface<Int>], hilly: [Surface<Int>]) -> Bool {

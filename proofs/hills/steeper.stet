@@ -1,16 +1,16 @@
 // Step 2: hills that fill no hollow change only what some hops drop. None drops less, and those
 // onto a cell that's felt as it was drop just the same.
 
-import /src/grid { Place }
-import /src/lift { Heading, lift_toward }
-import /src/physics { Physics, rising_air_never_drops_less }
-import /src/routes { Route, hop, plan }
-import /src/schedule { Schedule }
-import /src/season_map { SeasonMap }
-import /src/sides { Side, neighbor, wind_between }
-import /src/wind_smoothing { prevailing }
-import /src/world { Season, micrometers_per_meter }
-import /src/year { Weather, weathers_of }
+import ../../src/grid { Place }
+import ../../src/lift { Heading, lift_toward }
+import ../../src/physics { Physics, rising_air_never_drops_less }
+import ../../src/routes { Route, hop, plan }
+import ../../src/schedule { Schedule }
+import ../../src/season_map { SeasonMap }
+import ../../src/sides { Side, neighbor, wind_between }
+import ../../src/wind_smoothing { prevailing }
+import ../../src/world { Season, micrometers_per_meter }
+import ../../src/year { Weather, weathers_of }
 import ./drier { TwoMaps, steepens_hop, steepens_route }
 import ./raising { Raising, is_felt_as_raised }
 
