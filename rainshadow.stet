@@ -241,14 +241,17 @@ pub fn Climate.biomes<Sea: Owned, Biome: Owned + Copy>(self, rules: [Rule<Biome>
     }
   }
 
-  map = if needs_months(rules) {
-    Grid<Conditions>.filled_by(@sites.columns, @sites.rows, place => @full_conditions(place))
-  } else {
-    Grid<Conditions>.filled_by(@sites.columns, @sites.rows, place => @conditions(place))
-  }
+  is_month_needed = needs_months(rules)
+  map = Grid<Conditions>.filled_by(@sites.columns, @sites.rows, place => {
+    if is_month_needed { @full_conditions(place) } else { @conditions(place) }
+  })
 
   prove every place: Place {
     if @sites.has(place) { map.cells[map.index(place)] == @seen_by(rules, place) }
+  }
+
+  prove every conditions in map.cells {
+    (conditions.driest_month_mm is not none) == is_month_needed
   }
 
   biomes.assign(map, rules)
