@@ -21,14 +21,18 @@ pub fn origins(rainfalls: [Rainfall], cell: Size, sea_count: Size) -> List<Units
 
 // Names the seas that sent some rain. Those that tie stay in the order of `names`.
 pub fn largest_first<Sea: Owned + Copy>(names: [Sea], by_sea: [Units]) -> List<Source<Sea>> {
-  proved require has_no_repeats(names)
   claim result.sum(source => source.rain) == by_sea.sum()
 
-  prove every number, name in names { number_of(names, name) == number }
+  // A `proved require` for this would make every caller's project prove much of the package again.
+  spec are_distinct = has_no_repeats(names)
+  prove if are_distinct {
+    every number, name in names { number_of(names, name) == number }
+  }
+
   var sources = List<Source<Sea>>()
   for number, rain in by_sea {
     invariant sources.sum(source => source.rain) == by_sea[..number].sum()
-    invariant every source in sources {
+    invariant not are_distinct or every source in sources {
       0 <= number_of(names, source.sea) < number
         and source.rain == by_sea[number_of(names, source.sea)]
     }
@@ -39,7 +43,7 @@ pub fn largest_first<Sea: Owned + Copy>(names: [Sea], by_sea: [Units]) -> List<S
       }
     }
 
-    invariant every j in 0..sources.size {
+    invariant not are_distinct or every j in 0..sources.size {
       every i in 0..j {
         number_of(names, sources[i].sea) < number_of(names, sources[j].sea)
       }
