@@ -1,4 +1,5 @@
-// The example that README.md begins with, to the unit.
+// The example that README.md begins with, to the unit. test/readme_example.sh runs it as it's
+// shown.
 
 import rainshadow { Climate, Grid, Season, Surface, World }
 import ./maps { at, blowing, sea }
