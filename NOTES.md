@@ -15,11 +15,10 @@
 12. On an even slope, air drops just the share that it would over level ground if, along the wind's own heading, it keeps its felt height, goes downhill, or warms by latitude as much as the climb cools it. Rule 3 outranks this on a step along the map's edge from water, or from land that's felt as lower than it is.
 
 ## Other rules
-- Water cells have biomes too, and need a row of their own in the table. A table with no row for water has them reported as missing.
 - A row limits the driest month if its band for it is anything but `:all`, even `:at_least(0)`.
 - A band whose bounds are the wrong way around fits nothing.
 - Cells with the same sea's name are one sea, even if they don't touch.
-- The order in which seas, missing climates and their cells appear on the map is a row at a time, from the northwest.
+- Reading order, which is also the order that seas appear on the map, is a row at a time from the northwest.
 - Every cell has the same area, whatever its latitude, and the north and south edges never join.
 - A wind toward the north blows toward row 0, even if the latitudes are listed from south to north.
 - Whether a cell is near goes by the product as floats give it. Three cells of 0.3 km come to a hair under 0.9, so they're within a `wind_smoothing_km` of 0.9, and a `height_smoothing_km` of 0.9 makes n 4.
@@ -28,4 +27,3 @@
 - A share of one sea's water is rounded to the nearest unit. With the unit that always falls, that's why renaming part of a sea can change the rain a little.
 - Land and water of the same height and latitude are equally warm. Warmth is kept to four decimal places.
 - The year is as long as its seasons add up to, and its rain isn't scaled to 365 days.
-- Asking about a place that's off the map, or a season that wasn't given, panics.
