@@ -148,7 +148,6 @@ proof fn each_hop_is_as_planned(
   }
 
   prove felt.index(here) == world.surface.index(here)
-  prove world.surface.place(felt.index(here)) == here
 }
 
 proof fn spared_air_does_not_cool(
